@@ -1,0 +1,18 @@
+# Notes
+
+## Open questions about the spec
+- **Which values are possible?** The spec gives only "the smallest step in the data". We take the
+  data to be the whole multiples of that step, negative ones too, as far as the number type goes.
+- **May a label name a number that the data can't hold?** We say yes, since the spec asks for as few
+  digits as is safe. With a step of 0.25, a band that ends on 2.25 may be written as ending on 2.3.
+- **How is a band with no values "reported"?** The call fails and lists every such band. Any label
+  for it would either mislead or overlap a neighbor's.
+
+## Rules that must always hold
+1. Every value that my data can hold fits exactly one label, and that's the label of its real band.
+2. No number at all fits two labels, so I never see "5 to 10" beside "10 to 15".
+3. A shortened number is exactly what it says. It never moves a value across a boundary.
+4. If one of my bands can hold no value I'm told which, and good boundaries are never refused.
+5. A band's first and last values are really its first and last, and a band of one value is
+   labeled with just that value.
+6. All labels share one scale, and have no more decimal places than they need.
