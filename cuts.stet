@@ -1,0 +1,128 @@
+// Works out which values of the data fall on each side of each boundary.
+//
+// The data's possible values are the Ints that are multiples of its step. With n cuts there are
+// n + 1 bands, and cut i lies between band i and band i + 1.
+
+// A boundary, and the side that owns it. A value of exactly 5 goes to the band above
+// `:starts_at(5)`, and to the band below `:ends_at(5)`.
+pub type Cut<T> = starts_at(T) | ends_at(T)
+
+pub type Problem =
+  | step_not_positive
+  | out_of_order(Int)       // The index of the first cut that's lower than the one before it.
+  | empty_bands(List<Int>)  // The index of every band that can hold no value.
+
+Problem is Shown {
+  fn text(self) -> Text {
+    match self {
+      :step_not_positive => "the step must be more than zero"
+      :out_of_order(index) => "the cut at index {index} is lower than the one before it"
+      :empty_bands(indexes) => "no value can fall in the bands at indexes {indexes}"
+    }
+  }
+}
+
+pub type Side = below | above
+
+// The two neighboring values that a cut separates: the last of one band and the first of the next.
+pub data Gap { last: Int, first: Int, owner: Side } where last < first
+
+pub spec fn is_possible(value: Int, step: Int) -> Bool { step > 0 and value % step == 0 }
+
+pub spec fn is_above(value: Int, cut: Cut<Int>) -> Bool {
+  match cut {
+    :starts_at(at) => value >= at
+    :ends_at(at) => value > at
+  }
+}
+
+pub spec fn is_in_band(value: Int, cuts: [Cut<Int>], band: Int) -> Bool {
+  0 <= band <= cuts.size
+    and (band == 0 or is_above(value, cuts[band - 1]))
+    and (band == cuts.size or not is_above(value, cuts[band]))
+}
+
+pub spec fn can_hold_a_value(cuts: [Cut<Int>], step: Int, band: Int) -> Bool {
+  any value: Int { is_possible(value, step) and is_in_band(value, cuts, band) }
+}
+
+pub spec fn is_gap_at(gap: Gap, cut: Cut<Int>, step: Int) -> Bool {
+  is_possible(gap.last, step)
+    and is_possible(gap.first, step)
+    and gap.first == gap.last + step
+    and not is_above(gap.last, cut)
+    and is_above(gap.first, cut)
+}
+
+// Returns the gap at each cut. Every band then holds at least one value.
+pub fn find_gaps(cuts: [Cut<Int>], step: Int) -> List<Gap> fails Problem {
+  claim succeeds
+    == (step > 0 and every band in 0..=cuts.size { can_hold_a_value(cuts, step, band) })
+  claim if fails :empty_bands(listed) {
+    every band in 0..=cuts.size { listed.has(band) == not can_hold_a_value(cuts, step, band) }
+  }
+
+  claim if succeeds {
+    result.size == cuts.size and every i in 0..cuts.size { is_gap_at(result[i], cuts[i], step) }
+  }
+
+  if step <= 0 { fail :step_not_positive }
+  for index in 1..cuts.size {
+    if position(cuts[index]) < position(cuts[index - 1]) { fail :out_of_order(index) }
+  }
+
+  var empty = List<Int>()
+  for band in 0..cuts.size + 1 {
+    if not has_values(cuts, step, band) { empty.push(band) }
+  }
+
+  if not empty.is_empty() { fail :empty_bands(empty) }
+  cuts.map(cut => gap_at(cut, step))
+}
+
+fn position(cut: Cut<Int>) -> Int {
+  match cut {
+    :starts_at(at) | :ends_at(at) => at
+  }
+}
+
+fn has_values(cuts: [Cut<Int>], step: Int, band: Int) -> Bool {
+  require step > 0, 0 <= band <= cuts.size
+  claim result == can_hold_a_value(cuts, step, band)
+
+  low = if band == 0 { i128(Int.min_value()) } else { lowest_above(cuts[band - 1]) }
+  high = if band == cuts.size { i128(Int.max_value()) } else { lowest_above(cuts[band]) - 1 }
+  last = round_down(high, step)
+  prove if low <= last {
+    is_possible(Int(last), step) and is_in_band(Int(last), cuts, band)
+  }
+
+  low <= last
+}
+
+fn gap_at(cut: Cut<Int>, step: Int) -> Gap {
+  last = round_down(lowest_above(cut) - 1, step)
+  Gap {
+    last: Int(last),
+    first: Int(last + step),
+    owner: if cut is :ends_at(_) { :below } else { :above },
+  }
+}
+
+// Returns the lowest integer above the cut. It's an i128 since a cut may be at an end of Int's
+// range.
+fn lowest_above(cut: Cut<Int>) -> i128 {
+  match cut {
+    :starts_at(at) => i128(at)
+    :ends_at(at) => i128(at) + 1
+  }
+}
+
+// Returns the highest multiple of `step` that isn't more than `number`.
+pub fn round_down(number: i128, step: Int) -> i128 {
+  require step > 0
+  claim result % step == 0 and result <= number < result + step
+
+  remainder = number % i128(step)
+  if remainder < 0 { number - remainder - step } else { number - remainder }
+}
