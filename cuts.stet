@@ -54,6 +54,10 @@ pub spec fn is_gap_at(gap: Gap, cut: Cut<Int>, step: Int) -> Bool {
     and is_above(gap.first, cut)
 }
 
+pub spec fn are_in_order(gaps: [Gap]) -> Bool {
+  every i in 1..gaps.size { gaps[i - 1].first <= gaps[i].last }
+}
+
 // Returns the gap at each cut. Every band then holds at least one value.
 pub fn find_gaps(cuts: [Cut<Int>], step: Int) -> List<Gap> fails Problem {
   claim succeeds
@@ -65,6 +69,8 @@ pub fn find_gaps(cuts: [Cut<Int>], step: Int) -> List<Gap> fails Problem {
   claim if succeeds {
     result.size == cuts.size and every i in 0..cuts.size { is_gap_at(result[i], cuts[i], step) }
   }
+
+  claim if succeeds { are_in_order(result) }
 
   if step <= 0 { fail :step_not_positive }
   for index in 1..cuts.size {
