@@ -3,24 +3,11 @@
 // The data's possible values are the Ints that are multiples of its step. With n cuts there are
 // n + 1 bands, and cut i lies between band i and band i + 1.
 
+import ./problem { Problem }
+
 // A boundary, and the side that owns it. A value of exactly 5 goes to the band above
 // `:starts_at(5)`, and to the band below `:ends_at(5)`.
 pub type Cut<T> = starts_at(T) | ends_at(T)
-
-pub type Problem =
-  | step_not_positive
-  | out_of_order(Int)       // The index of the first cut that's lower than the one before it.
-  | empty_bands(List<Int>)  // The index of every band that can hold no value.
-
-Problem is Shown {
-  fn text(self) -> Text {
-    match self {
-      :step_not_positive => "the step must be more than zero"
-      :out_of_order(index) => "the cut at index {index} is lower than the one before it"
-      :empty_bands(indexes) => "no value can fall in the bands at indexes {indexes}"
-    }
-  }
-}
 
 pub type Side = below | above
 

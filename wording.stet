@@ -17,6 +17,18 @@ pub type Wording =
   | over_to(Int, Int)
   | over_to_under(Int, Int)
 
+// Returns the numbers that the label names, lowest first.
+pub fn Wording.numbers(self) -> List<Int> {
+  match self {
+    :any_value => []
+    :only(at) | :under(at) | :or_less(at) | :over(at) | :or_more(at) => [at]
+    :from_to(low, high)
+      | :from_to_under(low, high)
+      | :over_to(low, high)
+      | :over_to_under(low, high) => [low, high]
+  }
+}
+
 // How the two labels beside a cut meet.
 type Seam =
   | apart(Int, Int)  // "to 4" and "5 to"
