@@ -2,6 +2,12 @@ fn labels(cuts: [Cut<Int>], step: Int = 1, style: Style = Style {}) -> List<Text
   label(cuts, step, style).map(band => band.label)
 }
 
+type Amount = Decimal(3)
+
+fn decimal_labels(cuts: [Cut<Amount>], step: Amount, style: Style = Style {}) -> List<Text> {
+  label_decimals(cuts, step, style).map(band => band.label)
+}
+
 test "each band has a label, and its first and last values" {
   expect label([:starts_at(5), :starts_at(10)], step: 1) == [
     Band { label: "under 5", first: none, last: 4 },
@@ -37,4 +43,51 @@ test "phrases that would leave a doubt are refused" {
   expect labels([], 1, Style { phrases: Phrases { over_to: `{} to {}` } }) fails :ambiguous(
     `{} to {}`
   )
+}
+
+test "decimal bands have their exact first and last values, however they're worded" {
+  expect label_decimals<Amount>([:starts_at(5), :starts_at(10)], step: 0.01) == [
+    Band { label: "under 5", first: none, last: 4.99 },
+    Band { label: "5 to under 10", first: 5, last: 9.99 },
+    Band { label: "10 or more", first: 10, last: none },
+  ]
+}
+
+test "the wording changes if that saves decimal places" {
+  expect decimal_labels([:ends_at(5), :ends_at(10)], 0.01)
+    == ["5 or less", "over 5 to 10", "over 10"]
+  expect decimal_labels([:ends_at(-1), :starts_at(1)], 0.01)
+    == ["-1 or less", "over -1 and under 1", "1 or more"]
+  expect decimal_labels([:ends_at(4.99), :ends_at(9.99)], 0.01)
+    == ["under 5", "5 to under 10", "10 or more"]
+}
+
+test "a range names its last value if that takes no more places" {
+  expect decimal_labels([:starts_at(18.5), :starts_at(25)], 0.1)
+    == ["under 18.5", "18.5 to 24.9", "25 or more"]
+}
+
+test "a number is only shortened within the gap between two values" {
+  cuts: List<Cut<Amount>> = [:starts_at(1.375), :starts_at(2.75)]
+  expect decimal_labels(cuts, 0.125) == ["under 1.3", "1.3 to under 2.7", "2.7 or more"]
+  expect decimal_labels(cuts, 0.001) == ["under 1.375", "1.375 to 2.749", "2.75 or more"]
+}
+
+test "a single value keeps all its digits" {
+  expect decimal_labels([:starts_at(0.125), :ends_at(0.125)], 0.125)
+    == ["under 0.125", "0.125", "over 0.125"]
+}
+
+test "prices can always show their cents" {
+  style = Style { prefix: "$", min_places: 2 }
+  expect label([:starts_at(250), :starts_at(1_000)], 1, style, places: 2).map(band => band.label)
+    == ["under $2.50", "$2.50 to $9.99", "$10.00 or more"]
+}
+
+test "marks that would change how a number reads are refused" {
+  expect labels([], 1, Style { decimal_mark: "," }) fails :ambiguous(",")
+  expect labels([], 1, Style { minus_sign: "" }) fails :ambiguous("")
+  expect labels([], 1, Style { decimal_mark: " " }) fails :ambiguous(" ")
+  expect labels([], 1, Style { group_separator: "0" }) fails :ambiguous("0")
+  expect labels([:starts_at(1_234)], 1, Style { group_separator: " " })[0] == "under 1 234"
 }

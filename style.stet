@@ -1,5 +1,30 @@
 // The caller's choices about how labels look.
 
-import ./phrases { Phrases }
+import ./phrases { Phrases, check_phrases }
+import ./problem { Problem }
 
-pub data Style { phrases: Phrases = Phrases {} }
+// A number of decimal places. This is the range that a Decimal allows.
+pub type Places = Int where 0 <= it <= 18
+
+pub data Style {
+  phrases: Phrases = Phrases {},
+  prefix: Text = "",       // Goes before each number, and after its sign, as in -$5.
+  suffix: Text = "",       // Goes after each number, as in 5%.
+  min_places: Places = 0,  // With 2, prices read "5.00 to 9.99" and not "5 to under 10".
+  decimal_mark: Text = ".",
+  group_separator: Text = ",",  // Goes between groups of three digits. It may be empty.
+  minus_sign: Text = "-",
+}
+
+// Refuses a style in which two different labels could look the same.
+pub fn check_style(style: Style) fails Problem {
+  check_phrases(style.phrases)
+
+  var marks: List<Text> = [style.decimal_mark, style.minus_sign]
+  if marks.first_where(mark => mark.is_blank()) is some(blank) { fail :ambiguous(blank) }
+
+  marks.push(style.group_separator)
+  for index, mark in marks {
+    if mark.bytes.any(byte => byte.is_digit()) or marks[..index].has(mark) { fail :ambiguous(mark) }
+  }
+}
