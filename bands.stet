@@ -15,6 +15,7 @@ pub type Cut<T> = cutting.Cut<T>
 pub type Phrases = phrasing.Phrases
 pub type Places = styling.Places
 pub type Problem = problem.Problem
+pub type Scale = styling.Scale
 pub type Style = styling.Style
 
 // A band's label, and the first and last values that it can hold. An open end has none.
@@ -38,7 +39,7 @@ pub fn label(
     label: phrasing.spell(
       layout.wordings[band],
       style.phrases,
-      units => write_number(units, places, style),
+      units => write_number(units, layout.notation, style),
     ),
     first: gaps.get(band - 1)?.first,
     last: gaps.get(band)?.last,

@@ -91,3 +91,49 @@ test "marks that would change how a number reads are refused" {
   expect labels([], 1, Style { group_separator: "0" }) fails :ambiguous("0")
   expect labels([:starts_at(1_234)], 1, Style { group_separator: " " })[0] == "under 1 234"
 }
+
+fn starting_at(positions: [Int]) -> List<Cut<Int>> { positions.map(at => :starts_at(at)) }
+
+test "large numbers share the scale that takes the fewest digits" {
+  expect labels(starting_at([25_000, 50_000])) == ["under 25k", "25k to under 50k", "50k or more"]
+  expect labels(starting_at([500_000, 1_000_000, 2_500_000]))
+    == ["under 0.5M", "0.5M to under 1M", "1M to under 2.5M", "2.5M or more"]
+  expect labels(starting_at([-2_000, 0])) == ["under -2k", "-2k to under 0", "0 or more"]
+}
+
+test "999,999 is never rounded up to a million" {
+  expect labels([:ends_at(999_999)]) == ["under 1M", "1M or more"]
+  expect labels([:starts_at(999_999)]) == ["under 999,999", "999,999 or more"]
+  expect labels([:ends_at(1_000_000)]) == ["1M or less", "over 1M"]
+}
+
+test "a coarse step lets scaled ranges name their last values" {
+  expect labels(starting_at([5_000, 10_000]), 1_000) == ["under 5k", "5k to 9k", "10k or more"]
+}
+
+test "a scale that would read badly isn't used" {
+  expect labels(starting_at([1_000, 2_345]))[1] == "1,000 to 2,344"
+  expect labels(starting_at([10, 1_000, 10_000]))[0] == "under 10"
+  expect labels(starting_at([500, 1_000]))[1] == "500 to 999"
+}
+
+test "the scales are the caller's" {
+  scales: List<Scale> = [Scale { zeros: 4, suffix: "万" }, Scale { zeros: 8, suffix: "億" }]
+  expect labels(starting_at([3_000_000]), 1, Style { scales }) == ["under 300万", "300万 or more"]
+  expect labels(starting_at([1_990, 2_000]), 1, Style { scales: [], group_separator: "" })
+    == ["under 1990", "1990 to 1999", "2000 or more"]
+}
+
+test "scales that a reader couldn't tell apart are refused" {
+  scales: List<Scale> = [Scale { zeros: 3, suffix: "M" }, Scale { zeros: 6, suffix: "M" }]
+  expect labels([], 1, Style { scales }) fails :ambiguous("M")
+  expect labels([], 1, Style { scales: [Scale { zeros: 3, suffix: "" }] }) fails :ambiguous("")
+}
+
+test "cuts at the ends of Int's range are labeled" {
+  expect labels([:ends_at(Int.min_value()), :starts_at(Int.max_value())]) == [
+    "-9,223,372,036,854,775,808 or less",
+    "-9,223,372,036,854,775,807 to 9,223,372,036,854,775,806",
+    "9,223,372,036,854,775,807 or more",
+  ]
+}

@@ -1,17 +1,32 @@
 // Writes numbers. Nothing is rounded here: the only digits that are dropped are trailing zeros.
 
-import ./style { Places, Style }
+import ./style { Places, Scale, Style }
+
+// A way to write counts of a unit, which is 1 in the last of `places` decimal places.
+pub data Notation { places: Places, scale: Scale? }
 
 // The digits on each side of the decimal mark.
 data Digits { whole: Text, fraction: Text }
 
-// Writes a count of units, where a unit is 1 in the last of `places` decimal places.
-pub fn write_number(units: Int, places: Places, style: Style) -> Text {
-  digits = split_digits(units, places, style.min_places)
+pub fn write_number(units: Int, notation: Notation, style: Style) -> Text {
+  digits = digits_of(units, notation, style)
   var text = if units < 0 { style.minus_sign + style.prefix } else { style.prefix }
   text.add(digits.whole.with_commas().replace(",", style.group_separator))
   if not digits.fraction.is_empty() { text.add(style.decimal_mark + digits.fraction) }
+  if notation.scale is some(scale) and units != 0 { text.add(scale.suffix) }
   text + style.suffix
+}
+
+// Returns how many digits `write_number` would write.
+pub fn count_digits(units: Int, notation: Notation, style: Style) -> Int {
+  digits = digits_of(units, notation, style)
+  digits.whole.size + digits.fraction.size
+}
+
+// A scaled number isn't padded, since the places of $1.50k aren't cents.
+fn digits_of(units: Int, notation: Notation, style: Style) -> Digits {
+  scale = notation.scale else return split_digits(units, notation.places, style.min_places)
+  split_digits(units, notation.places + scale.zeros, 0)
 }
 
 fn split_digits(units: Int, places: Size, min_places: Places) -> Digits {

@@ -6,11 +6,23 @@ import ./problem { Problem }
 // A number of decimal places. This is the range that a Decimal allows.
 pub type Places = Int where 0 <= it <= 18
 
+// A short way to write large numbers. With 3 zeros and the suffix "k", 25,000 is written as 25k.
+pub data Scale { zeros: Places, suffix: Text }
+
+const short_scales: List<Scale> = [
+  Scale { zeros: 3, suffix: "k" },
+  Scale { zeros: 6, suffix: "M" },
+  Scale { zeros: 9, suffix: "B" },
+  Scale { zeros: 12, suffix: "T" },
+]
+
 pub data Style {
   phrases: Phrases = Phrases {},
   prefix: Text = "",       // Goes before each number, and after its sign, as in -$5.
   suffix: Text = "",       // Goes after each number, as in 5%.
   min_places: Places = 0,  // With 2, prices read "5.00 to 9.99" and not "5 to under 10".
+  // At most one is used. With none, numbers are written in full.
+  scales: List<Scale> = short_scales,
   decimal_mark: Text = ".",
   group_separator: Text = ",",  // Goes between groups of three digits. It may be empty.
   minus_sign: Text = "-",
@@ -21,6 +33,7 @@ pub fn check_style(style: Style) fails Problem {
   check_phrases(style.phrases)
 
   var marks: List<Text> = [style.decimal_mark, style.minus_sign]
+  for scale in style.scales { marks.push(scale.suffix) }
   if marks.first_where(mark => mark.is_blank()) is some(blank) { fail :ambiguous(blank) }
 
   marks.push(style.group_separator)
