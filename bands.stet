@@ -4,8 +4,13 @@
 
 pub module
 
-import ./cuts as cutting
-import ./layout { choose_layout }
+must only panic explicitly
+
+import ./cuts as cutting {
+  Gap, are_gaps_at, are_in_order, can_hold_a_value, is_in_band, is_possible,
+}
+import ./laws { leave_no_doubt, right_wordings_leave_no_doubt }
+import ./layout { Layout, choose_layout, is_right_and_short }
 import ./numerals { write_number }
 import ./phrases as phrasing
 import ./problem
@@ -32,9 +37,14 @@ pub fn label(
   style: Style = Style {},
   places: Places = 0,
 ) -> List<Band<Int>> fails Problem {
+  claim terminates
+  claim if succeeds {
+    result.size == cuts.size + 1
+      and every index, band in result { has_true_ends(band, index, cuts, step) }
+  }
+
   styling.check_style(style)
-  gaps = cutting.find_gaps(cuts, step)
-  layout = choose_layout(gaps, places, style)
+  (gaps, layout) = plan(cuts, step, style, places)
   List.filled_by(gaps.size + 1, band => Band {
     label: phrasing.spell(
       layout.wordings[band],
@@ -44,6 +54,39 @@ pub fn label(
     first: gaps.get(band - 1)?.first,
     last: gaps.get(band)?.last,
   })
+}
+
+// Decides all that the labels will say, short of writing them out.
+fn plan(cuts: [Cut<Int>], step: Int, style: Style, places: Places) -> (List<Gap>, Layout)
+    fails Problem {
+  claim succeeds
+    == (step > 0 and every band in 0..=cuts.size { can_hold_a_value(cuts, step, band) })
+  claim if succeeds { leave_no_doubt(result.1.wordings, cuts, step) }
+  claim if succeeds {
+    are_gaps_at(result.0, cuts, step)
+      and are_in_order(result.0)
+      and is_right_and_short(result.1, result.0, style)
+  }
+
+  gaps = cutting.find_gaps(cuts, step)
+  layout = choose_layout(gaps, places, style)
+  proof right_wordings_leave_no_doubt(layout.wordings, gaps, cuts, step)
+  (gaps, layout)
+}
+
+// Whether `first` and `last` are in the band, with none of its values beyond them, and are missing
+// only at an open end.
+spec fn has_true_ends(band: Band<Int>, index: Int, cuts: [Cut<Int>], step: Int) -> Bool {
+  (band.first is none) == (index == 0)
+    and (band.last is none) == (index == cuts.size)
+    and (band.first is not some(first)
+      or (is_possible(first, step) and is_in_band(first, cuts, index)))
+    and (band.last is not some(last) or (is_possible(last, step) and is_in_band(last, cuts, index)))
+    and every value: Int {
+      if is_possible(value, step) and is_in_band(value, cuts, index) {
+        (band.first else value) <= value <= (band.last else value)
+      }
+    }
 }
 
 // Does the same as `label`, for any Decimal type.

@@ -33,12 +33,16 @@ pub spec fn can_hold_a_value(cuts: [Cut<Int>], step: Int, band: Int) -> Bool {
   any value: Int { is_possible(value, step) and is_in_band(value, cuts, band) }
 }
 
-pub spec fn is_gap_at(gap: Gap, cut: Cut<Int>, step: Int) -> Bool {
+spec fn is_gap_at(gap: Gap, cut: Cut<Int>, step: Int) -> Bool {
   is_possible(gap.last, step)
     and is_possible(gap.first, step)
     and gap.first == gap.last + step
     and not is_above(gap.last, cut)
     and is_above(gap.first, cut)
+}
+
+pub spec fn are_gaps_at(gaps: [Gap], cuts: [Cut<Int>], step: Int) -> Bool {
+  gaps.size == cuts.size and every i, gap in gaps { is_gap_at(gap, cuts[i], step) }
 }
 
 pub spec fn are_in_order(gaps: [Gap]) -> Bool {
@@ -53,11 +57,11 @@ pub fn find_gaps(cuts: [Cut<Int>], step: Int) -> List<Gap> fails Problem {
     every band in 0..=cuts.size { listed.has(band) == not can_hold_a_value(cuts, step, band) }
   }
 
-  claim if succeeds {
-    result.size == cuts.size and every i in 0..cuts.size { is_gap_at(result[i], cuts[i], step) }
+  claim if fails and step > 0 and cuts.map(cut => position(cut)).is_sorted() {
+    fails :empty_bands(_)
   }
 
-  claim if succeeds { are_in_order(result) }
+  claim if succeeds { are_gaps_at(result, cuts, step) and are_in_order(result) }
 
   if step <= 0 { fail :step_not_positive }
   for index in 1..cuts.size {
@@ -70,7 +74,10 @@ pub fn find_gaps(cuts: [Cut<Int>], step: Int) -> List<Gap> fails Problem {
   }
 
   if not empty.is_empty() { fail :empty_bands(empty) }
-  cuts.map(cut => gap_at(cut, step))
+  List.filled_by(cuts.size, index => {
+    prove can_hold_a_value(cuts, step, index) and can_hold_a_value(cuts, step, index + 1)
+    gap_at(cuts[index], step)
+  })
 }
 
 fn position(cut: Cut<Int>) -> Int {
@@ -94,6 +101,11 @@ fn has_values(cuts: [Cut<Int>], step: Int, band: Int) -> Bool {
 }
 
 fn gap_at(cut: Cut<Int>, step: Int) -> Gap {
+  require step > 0
+  proved require any value: Int { is_possible(value, step) and is_above(value, cut) }
+  proved require any value: Int { is_possible(value, step) and not is_above(value, cut) }
+  claim is_gap_at(result, cut, step)
+
   last = round_down(lowest_above(cut) - 1, step)
   Gap {
     last: Int(last),

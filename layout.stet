@@ -66,10 +66,10 @@ fn reads_well(scaled: Layout, scale_zeros: Places) -> Bool {
     and 2 * numbers.count(units => is_within(units, one)) < numbers.size
 }
 
-fn is_within(units: Int, limit: Int) -> Bool { -limit < units < limit }
+fn is_within(units: Int, limit: Int) -> Bool { i128(units).abs() < limit }
 
-fn total_digits(layout: Layout, style: Style) -> Int {
-  numbers_in(layout).sum(units => count_digits(units, layout.notation, style))
+fn total_digits(layout: Layout, style: Style) -> i128 {
+  numbers_in(layout).sum(units => i128(count_digits(units, layout.notation, style)))
 }
 
 fn numbers_in(layout: Layout) -> List<Int> {

@@ -18,7 +18,7 @@ pub fn write_number(units: Int, notation: Notation, style: Style) -> Text {
 }
 
 // Returns how many digits `write_number` would write.
-pub fn count_digits(units: Int, notation: Notation, style: Style) -> Int {
+pub fn count_digits(units: Int, notation: Notation, style: Style) -> Size {
   digits = digits_of(units, notation, style)
   digits.whole.size + digits.fraction.size
 }

@@ -25,7 +25,11 @@ pub fn spell(wording: Wording, phrases: Phrases, write: fn(Int) -> Text) -> Text
   numbers = wording.numbers()
   var label = ""
   for index, words in phrase_for(wording, phrases).split_text(placeholder).list() {
-    if index > 0 { label.add(write(numbers[index - 1])) }
+    if index > 0 {
+      number = numbers.get(index - 1) else panic("check_phrases has counted the placeholders")
+      label.add(write(number))
+    }
+
     label.add(words)
   }
 
