@@ -16,3 +16,16 @@
 5. A band's first and last values are really its first and last, and a band of one value is
    labeled with just that value.
 6. All labels share one scale, and have no more decimal places than they need.
+
+## Other rules that a user would notice
+- All the numbers are rounded to one precision, and each then drops its trailing zeros.
+- A range names both its ends, as in "5 to 9", if that takes no more decimal places. Otherwise
+  neighbors share a number, as in "5 to under 10" and "10 or more".
+- A shared number may differ from the caller's cut: whole numbers up to 999,999 are "under 1M".
+- Where there's a choice, an open end follows its cut's owner: "10 or more" for `:starts_at(10)`, and
+  "over 9" for `:ends_at(9)`.
+- The scale with the fewest digits in all wins. A tie goes to no scale, and then to the first listed.
+- A scale is passed over unless it drops a whole digit (no "2.345k"), more than half the nonzero
+  numbers reach it, and none of them is below a tenth of it (no "0.01k").
+- Zero has no scale's suffix, and a minus sign comes before the prefix, as in "-$5".
+- Digits are grouped in threes.
