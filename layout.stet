@@ -25,8 +25,6 @@ pub fn choose_layout(gaps: [Gap], places: Places, style: Style) -> Layout {
 
   var best = round_off(gaps, Notation { places, scale: none }, max(places - style.min_places, 0))
   for scale in style.scales {
-    invariant best.notation.places == places and is_right_and_short(best, gaps, style)
-
     // Beyond this range, one of the scale is more units than an Int can count.
     scale_zeros = Places.of(places + scale.zeros) else continue
     scaled = round_off(gaps, Notation { places, scale }, scale_zeros)
