@@ -38,6 +38,14 @@ pub fn label(
   places: Places = 0,
 ) -> List<Band<Int>> fails Problem {
   claim terminates
+  claim if not (fails :bad_phrase(_) or fails :ambiguous(_)) {
+    succeeds == (step > 0 and every band in 0..=cuts.size { can_hold_a_value(cuts, step, band) })
+  }
+
+  claim if fails :empty_bands(listed) {
+    every band in 0..=cuts.size { listed.has(band) == not can_hold_a_value(cuts, step, band) }
+  }
+
   claim if succeeds {
     result.size == cuts.size + 1
       and every index, band in result { has_true_ends(band, index, cuts, step) }
