@@ -7,6 +7,9 @@
   digits as is safe. With a step of 0.25, a band that ends on 2.25 may be written as ending on 2.3.
 - **How is a band with no values "reported"?** The call fails and lists every such band. Any label
   for it would either mislead or overlap a neighbor's.
+- **Which styles leave a doubt?** "As a reader would understand it" has no exact test. We refuse the
+  kinds that README.md lists, and trust the rest. That refuses the unit `B` for bytes or `T` for
+  teslas, until the caller gives scales without that letter.
 
 ## Rules that must always hold
 1. Every value that my data can hold fits exactly one label, and that's the label of its real band.
@@ -16,6 +19,8 @@
 5. A band's first and last values are really its first and last, and a band of one value is
    labeled with just that value.
 6. All labels share one scale, and have no more decimal places than they need.
+7. My prefix, suffix and phrases never add a digit, a sign, a decimal mark or a scale to a number.
+   A style that would is refused, and no style is refused without a reason that README.md gives.
 
 ## Other rules that a user would notice
 - All the numbers are rounded to one precision, and each then drops its trailing zeros.
@@ -29,3 +34,6 @@
   numbers reach it, and none of them is below a tenth of it (no "0.01k").
 - Zero has no scale's suffix, and a minus sign comes before the prefix, as in "-$5".
 - Digits are grouped in threes.
+- A style is checked before the cuts, and all of it is checked, even phrases that they don't need.
+- ".", "," and "'" always count as marks, and a hyphen, "−" and "–" as minus signs, whatever the
+  style's own are. Digits of any script count as digits, and so do such characters as "²" and "½".

@@ -43,7 +43,7 @@ and leave out the first band.
 | `:out_of_order(index)` | This cut is lower than the one before it. |
 | `:step_not_positive` | The step is 0 or less. |
 | `:bad_phrase(text)` | A phrase has the wrong number of `{}`. |
-| `:ambiguous(text)` | Two phrases are the same. Or a mark or a scale's suffix is repeated, has a digit or is blank. The group separator may be blank. |
+| `:ambiguous(text)` | Two phrases are the same. Or a mark or a scale's suffix is repeated, has a digit or is blank. The group separator may be blank. Or a prefix, a suffix or a phrase would change how a number reads (see below). |
 
 ## Style
 | Field | Default | What it's for |
@@ -64,6 +64,18 @@ default does, which the package can't check. To translate them, set all ten, sin
 | `over` | `over {}` | `over_to` | `over {} to {}` |
 | `or_more` | `{} or more` | `over_to_under` | `over {} and under {}` |
 | `only` | `{}` | `any_value` | `any value`, for no cuts |
+
+A prefix, a suffix or a phrase is refused if it would:
+
+| | Refused | Accepted |
+|-|-|-|
+| Put a digit beside a number, with no more than spaces or one mark between | prefix `1`, suffix `,000`, `{},{}` | suffix ` per 1,000`, `[{}, {}]` |
+| Put nothing but spaces between two numbers | `{}{}`, `{} {}` | `{} - {}` |
+| Put a minus sign or a dash before a number | prefix `-`, `{} -{}` | `{}-{}`, `under-{}` |
+| Put a decimal mark before a number | prefix `.` | prefix `Rs.`, `{}..{}` |
+| Put one of the style's scales after a number | suffix `k`, unless `scales` leaves it out | suffix `kg` |
+
+Other text is taken on trust, so the suffixes `e3` and ` million` pass.
 
 ## What's proved
 These are proved of the phrase and the numbers that `label` chooses for each band, for all inputs:

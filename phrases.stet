@@ -18,7 +18,7 @@ pub data Phrases {
   over_to_under: Text = `over {} and under {}`,
 }
 
-const placeholder = `{}`
+pub const placeholder = `{}`
 
 // Returns the label for a wording, with each number written by `write`.
 pub fn spell(wording: Wording, phrases: Phrases, write: fn(Int) -> Text) -> Text {
@@ -36,7 +36,7 @@ pub fn spell(wording: Wording, phrases: Phrases, write: fn(Int) -> Text) -> Text
   label
 }
 
-fn phrase_for(wording: Wording, phrases: Phrases) -> Str {
+pub fn phrase_for(wording: Wording, phrases: Phrases) -> Str {
   match wording {
     :any_value => phrases.any_value
     :only(_) => phrases.only
@@ -62,7 +62,7 @@ pub fn check_phrases(phrases: Phrases) fails Problem {
   }
 }
 
-const every_kind: List<Wording> = [
+pub const every_kind: List<Wording> = [
   :any_value,
   :only(0),
   :under(0),

@@ -1,6 +1,7 @@
 // The caller's choices about how labels look.
 
-import ./phrases { Phrases, check_phrases }
+import ./clashes { has_a_digit, is_clear_phrase, is_clear_prefix, is_clear_suffix }
+import ./phrases { Phrases, check_phrases, every_kind, phrase_for }
 import ./problem { Problem }
 
 // A number of decimal places. This is the range that a Decimal allows.
@@ -28,16 +29,25 @@ pub data Style {
   minus_sign: Text = "-",
 }
 
-// Refuses a style in which two different labels could look the same.
+// Refuses a style in which two different labels could look the same, or a number could be misread.
 pub fn check_style(style: Style) fails Problem {
   check_phrases(style.phrases)
+  check_marks(style)
+  if not is_clear_prefix(style) { fail :ambiguous(style.prefix) }
+  if not is_clear_suffix(style) { fail :ambiguous(style.suffix) }
+  for wording in every_kind {
+    phrase = phrase_for(wording, style.phrases)
+    if not is_clear_phrase(phrase, style) { fail :ambiguous(phrase) }
+  }
+}
 
+fn check_marks(style: Style) fails Problem {
   var marks: List<Text> = [style.decimal_mark, style.minus_sign]
   for scale in style.scales { marks.push(scale.suffix) }
   if marks.first_where(mark => mark.is_blank()) is some(blank) { fail :ambiguous(blank) }
 
   marks.push(style.group_separator)
   for index, mark in marks {
-    if mark.bytes.any(byte => byte.is_digit()) or marks[..index].has(mark) { fail :ambiguous(mark) }
+    if has_a_digit(mark) or marks[..index].has(mark) { fail :ambiguous(mark) }
   }
 }

@@ -1,0 +1,113 @@
+// Finds text in a style that would change how a number beside it reads, such as the prefix "1".
+//
+// These rules aim to refuse no more than that, so "Rs.5", "5kg", "5 per 1,000" and "5-9" all pass.
+
+import unicode
+import ./phrases { placeholder }
+import ./style { Style }
+
+pub fn is_clear_prefix(style: Style) -> Bool {
+  is_clear_before(style.prefix, style)
+    and not style.prefix.contains(style.minus_sign)
+    and not style.prefix.chars.any(char => is_dash(char))
+}
+
+pub fn is_clear_suffix(style: Style) -> Bool { is_clear_after(style.suffix, style) }
+
+// Whether a phrase's words, together with the prefix and the suffix, leave its numbers as they are.
+pub fn is_clear_phrase(phrase: Str, style: Style) -> Bool {
+  (opening, rest) = phrase.cut_text(placeholder)
+  (words, closing) = (rest else return true).cut_text(placeholder)
+  not ends_with_a_sign(opening, style)
+    and is_clear_before(opening + style.prefix, style)
+    and (closing is none or is_clear_between(words, style))
+    and is_clear_after(style.suffix + (closing else words), style)
+}
+
+fn is_clear_between(words: Str, style: Style) -> Bool {
+  between = style.suffix + words + style.prefix
+  not words.is_blank()
+    and (not ends_with_a_sign(words, style) or is_range_dash(words, style))
+    and is_clear_before(between, style)
+    and is_clear_after(between + "0", style)  // The 0 stands for the second number.
+}
+
+// A dash that touches both numbers, as in "5-9", isn't read as a sign.
+fn is_range_dash(words: Str, style: Style) -> Bool {
+  without_sign(words, style) == ""
+    and without_sign(style.suffix, style) is none
+    and not (last_char(style.suffix) is some(last) and last.is_space())
+}
+
+// A hyphen after a letter, as in "under-5", isn't read as a sign either.
+fn ends_with_a_sign(words: Str, style: Style) -> Bool {
+  without_sign(words, style) is some(rest) and not ends_with_a_letter(rest)
+}
+
+fn without_sign(text: Str, style: Style) -> Str? {
+  if text.strip_suffix(style.minus_sign) is some(rest) { return rest }
+  var rest = text
+  if is_dash(try rest.next_back()) { rest } else { none }
+}
+
+// Whether text can come just before a number's digits, without adding to them or making them a
+// fraction. The dots in "Rs.5" and "5..9" don't.
+fn is_clear_before(text: Str, style: Style) -> Bool {
+  if after_last_digit(text) is some(gap) and joins_digits(gap, style) { return false }
+  rest = text.strip_suffix(style.decimal_mark) else text.strip_suffix(".") else return true
+  ends_with_a_letter(rest) or rest.ends_with(".")
+}
+
+// Whether text can come just after a number's digits, without adding to them or scaling them. The k
+// in "5kg" is part of a longer word, so it doesn't.
+fn is_clear_after(text: Str, style: Style) -> Bool {
+  if before_first_digit(text) is some(gap) and joins_digits(gap, style) { return false }
+  style.scales.all(
+    scale => text.strip_prefix(scale.suffix) is not some(rest) or continues_a_word(rest)
+  )
+}
+
+// Whether two digits with this between them could be read as parts of one number. Readers know the
+// common marks, whichever ones the style uses.
+fn joins_digits(gap: Str, style: Style) -> Bool {
+  gap.is_blank()
+    or gap is "." | "," | "'"
+    or gap == style.decimal_mark
+    or gap == style.group_separator
+}
+
+pub fn has_a_digit(text: Str) -> Bool { before_first_digit(text) is not none }
+
+fn before_first_digit(text: Str) -> Str? {
+  (gap, rest) = unicode.split_prefix_where(text, char => not is_digit(char))
+  if rest.is_empty() { none } else { gap }
+}
+
+fn after_last_digit(text: Str) -> Str? {
+  (rest, gap) = unicode.split_suffix_where(text, char => not is_digit(char))
+  if rest.is_empty() { none } else { gap }
+}
+
+// This includes the digits of other scripts, and such characters as ² and ½.
+fn is_digit(char: Char) -> Bool {
+  if Int(char) < 128 { return char.is_digit() }
+  unicode.category(char) is :decimal_number | :other_number
+}
+
+// The hyphen, the minus sign and the en dash.
+fn is_dash(char: Char) -> Bool { char is '-' | '\u{2212}' | '\u{2013}' }
+
+fn ends_with_a_letter(text: Str) -> Bool {
+  last_char(text) is some(last) and unicode.is_letter(last)
+}
+
+// Scripts without case are left out, since the 万 in "5万円" is still a scale.
+fn continues_a_word(text: Str) -> Bool {
+  var rest = text
+  rest.next_char() is some(next) and (unicode.is_lower(next) or unicode.is_upper(next))
+}
+
+fn last_char(text: Str) -> Char? {
+  var rest = text
+  rest.next_back()
+}

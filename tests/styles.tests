@@ -1,0 +1,126 @@
+// Which styles are refused, and that those in real use aren't.
+
+import bands { Phrases, Scale, Style }
+
+fn labels(style: Style) -> List<Text> {
+  bands.label([:starts_at(5), :starts_at(10)], 1, style).map(band => band.label)
+}
+
+fn with_range(from_to: Str, style: Style = Style {}) -> Style {
+  Style { ..style, phrases: Phrases { from_to } }
+}
+
+test "a prefix that would change a number is refused" {
+  prefix = each(
+    "1",
+    "$1",
+    "1,",
+    "1.",
+    "1'",
+    "1 ",
+    "1\u{200b}",
+    "１",
+    ".",
+    "$.",
+    "-",
+    "- ",
+    "-$",
+    "$-",
+    "−",
+    "–",
+  )
+  expect labels(Style { prefix }) fails :ambiguous(part) and part == prefix
+}
+
+test "a suffix that would change a number is refused" {
+  suffix =
+    each("0", ",000", ".5", " 000", "\u{202f}000", "'000", "٠", "²", " ½", "k", "M€", "k a year")
+  expect labels(Style { suffix }) fails :ambiguous(part) and part == suffix
+}
+
+test "a range whose words would change a number is refused" {
+  phrase = each(
+    `{}{}`,
+    `{} {}`,
+    `{},{}`,
+    `{}.{}`,
+    `{}0{}`,
+    `{}0 to {}`,
+    `{} to 1{}`,
+    `1{} to {}`,
+    `{} to {},000`,
+    `-{} to {}`,
+    `{} to -{}`,
+    `{} -{}`,
+    `{}--{}`,
+    `.{} to {}`,
+    `{} to .{}`,
+    `{}k to {}`,
+    `{} to {}k`,
+  )
+  expect labels(with_range(phrase)) fails :ambiguous(part) and part == phrase
+}
+
+test "an open end whose words would change its number is refused" {
+  under = each(`-{}`, `<-{}`, `–{}`, `under 1{}`, `under .{}`, `under {}0`, `under {}M`)
+  expect labels(Style { phrases: Phrases { under } }) fails :ambiguous(part) and part == under
+}
+
+test "the caller's own marks count too" {
+  style = Style {
+    decimal_mark: "·",
+    group_separator: "_",
+    minus_sign: "▲",
+    scales: [Scale { zeros: 4, suffix: "万" }],
+  }
+
+  prefix = each("·", ".", "1_", "1·", "▲", "-")
+  expect labels(Style { ..style, prefix }) fails :ambiguous(part) and part == prefix
+  for suffix in ["_000", "·5", ",000", "万円"] {
+    expect labels(Style { ..style, suffix }) fails :ambiguous(part) and part == suffix
+  }
+
+  expect labels(with_range(`{} to ▲{}`, style)) fails :ambiguous(`{} to ▲{}`)
+  expect labels(Style { group_separator: " to " }) fails :ambiguous(`{} to {}`)
+  expect labels(Style { minus_sign: "٠" }) fails :ambiguous("٠")
+}
+
+test "words and units that are only harmful together are refused" {
+  expect labels(with_range(`{} to {}000`, Style { suffix: "," })) fails :ambiguous(`{} to {}000`)
+  expect labels(with_range(`1{} to {}`, Style { prefix: " " })) fails :ambiguous(`1{} to {}`)
+  expect labels(with_range(`{},{}`, Style { suffix: " m2" })) fails :ambiguous(`{},{}`)
+  expect labels(with_range(`{},{}`, Style { prefix: "1st " })) fails :ambiguous(`{},{}`)
+  expect labels(with_range(`{}-{}`, Style { suffix: each(".-", "% ") })) fails :ambiguous(`{}-{}`)
+  expect labels(with_range(`{}{}`, Style { suffix: "%" })) fails :ambiguous(`{}{}`)
+}
+
+test "units in real use are accepted" {
+  for prefix in ["$", "US$ ", "Rs.", "kr. ", "€", "×", "+", "CO2: "] {
+    expect labels(Style { prefix })[1] == "{prefix}5 to {prefix}9"
+  }
+
+  for suffix in ["%", "kg", "MB", "kΩ", " m²", " m2", " per 100,000", "/10", ".", ".-", "円"] {
+    expect labels(Style { suffix })[1] == "5{suffix} to 9{suffix}"
+  }
+
+  expect labels(Style { suffix: "k", scales: [] })[1] == "5k to 9k"
+}
+
+test "phrases in real use are accepted" {
+  for (phrase, label) in [
+    (`{}-{}`, "5-9"),
+    (`{}–{}`, "5–9"),
+    (`{} - {}`, "5 - 9"),
+    (`{}..{}`, "5..9"),
+    (`[{}, {}]`, "[5, 9]"),
+    (`{} to {} per 1,000`, "5 to 9 per 1,000"),
+  ] {
+    expect labels(with_range(phrase))[1] == label
+  }
+
+  expect labels(with_range(`{}-{}`, Style { prefix: "$", suffix: "/h" }))[1] == "$5/h-$9/h"
+  expect labels(Style { phrases: Phrases { under: `under-{}s`, or_more: `{}+` } })
+    == ["under-5s", "5 to 9", "10+"]
+  expect labels(Style { phrases: Phrases { under: `<{}`, or_less: `〜{}`, or_more: `{}-` } })
+    == ["<5", "5 to 9", "10-"]
+}
