@@ -14,7 +14,7 @@ import ./layout { Layout, choose_layout, is_right_and_short }
 import ./numerals { write_number }
 import ./phrases as phrasing
 import ./problem
-import ./style as styling
+import ./style as styling { is_usable }
 
 pub type Cut<T> = cutting.Cut<T>
 pub type Phrases = phrasing.Phrases
@@ -38,10 +38,11 @@ pub fn label(
   places: Places = 0,
 ) -> List<Band<Int>> fails Problem {
   claim terminates
-  claim if not (fails :bad_phrase(_) or fails :ambiguous(_)) {
-    succeeds == (step > 0 and every band in 0..=cuts.size { can_hold_a_value(cuts, step, band) })
-  }
-
+  claim succeeds
+    == (is_usable(style)
+      and step > 0
+      and every band in 0..=cuts.size { can_hold_a_value(cuts, step, band) })
+  claim (fails :bad_phrase(_) or fails :ambiguous(_)) == not is_usable(style)
   claim if fails :empty_bands(listed) {
     every band in 0..=cuts.size { listed.has(band) == not can_hold_a_value(cuts, step, band) }
   }
@@ -69,6 +70,7 @@ fn plan(cuts: [Cut<Int>], step: Int, style: Style, places: Places) -> (List<Gap>
     fails Problem {
   claim succeeds
     == (step > 0 and every band in 0..=cuts.size { can_hold_a_value(cuts, step, band) })
+  claim not (fails :bad_phrase(_) or fails :ambiguous(_))
   claim if succeeds { leave_no_doubt(result.1.wordings, cuts, step) }
   claim if succeeds {
     are_gaps_at(result.0, cuts, step)

@@ -53,6 +53,7 @@ pub spec fn are_in_order(gaps: [Gap]) -> Bool {
 pub fn find_gaps(cuts: [Cut<Int>], step: Int) -> List<Gap> fails Problem {
   claim succeeds
     == (step > 0 and every band in 0..=cuts.size { can_hold_a_value(cuts, step, band) })
+  claim not (fails :bad_phrase(_) or fails :ambiguous(_))
   claim if fails :empty_bands(listed) {
     every band in 0..=cuts.size { listed.has(band) == not can_hold_a_value(cuts, step, band) }
   }

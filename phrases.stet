@@ -51,14 +51,42 @@ pub fn phrase_for(wording: Wording, phrases: Phrases) -> Str {
   }
 }
 
+// Each phrase, and how many numbers it names. This is for claims, so that they don't depend on
+// `phrase_for` or `every_kind`.
+pub spec fn listed(phrases: Phrases) -> [([u8], Int)] {
+  [
+    (phrases.any_value, 0),
+    (phrases.only, 1),
+    (phrases.under, 1),
+    (phrases.or_less, 1),
+    (phrases.over, 1),
+    (phrases.or_more, 1),
+    (phrases.from_to, 2),
+    (phrases.from_to_under, 2),
+    (phrases.over_to, 2),
+    (phrases.over_to_under, 2),
+  ]
+}
+
+// Whether each phrase has a place for each of its numbers, and no two are the same.
+pub spec fn are_usable(phrases: Phrases) -> Bool {
+  every i, entry in listed(phrases) {
+    entry.0.count_occurrences(placeholder) == entry.1
+      and every j in 0..i { listed(phrases)[j].0 != entry.0 }
+  }
+}
+
 // Refuses phrases that would drop a number, or that a reader couldn't tell apart.
 pub fn check_phrases(phrases: Phrases) fails Problem {
-  var seen = Set<Text>()
-  for wording in every_kind {
+  claim succeeds == are_usable(phrases)
+  claim succeeds or fails :bad_phrase(_) or fails :ambiguous(_)
+
+  for index, wording in every_kind {
     phrase = phrase_for(wording, phrases)
     if phrase.count(placeholder) != wording.numbers().size { fail :bad_phrase(phrase) }
-    if seen.has(phrase) { fail :ambiguous(phrase) }
-    seen.add(phrase)
+    if every_kind[..index].any(earlier => phrase_for(earlier, phrases) == phrase) {
+      fail :ambiguous(phrase)
+    }
   }
 }
 

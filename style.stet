@@ -1,7 +1,7 @@
 // The caller's choices about how labels look.
 
 import ./clashes { has_a_digit, is_clear_phrase, is_clear_prefix, is_clear_suffix }
-import ./phrases { Phrases, check_phrases, every_kind, phrase_for }
+import ./phrases { Phrases, are_usable, check_phrases, every_kind, listed, phrase_for }
 import ./problem { Problem }
 
 // A number of decimal places. This is the range that a Decimal allows.
@@ -29,8 +29,29 @@ pub data Style {
   minus_sign: Text = "-",
 }
 
+// Whether a style has none of the faults that README.md lists. What counts as a clash with a number
+// is up to clashes.stet, which is only tested.
+pub spec fn is_usable(style: Style) -> Bool {
+  are_usable(style.phrases)
+    and has_usable_marks(style)
+    and is_clear_prefix(style)
+    and is_clear_suffix(style)
+    and every entry in listed(style.phrases) { is_clear_phrase(entry.0, style) }
+}
+
+spec fn has_usable_marks(style: Style) -> Bool {
+  required = [style.decimal_mark, style.minus_sign] + style.scales.map(scale => scale.suffix)
+  marks = required + [style.group_separator]
+  (every mark in required { not mark.is_blank() }) and every i, mark in marks {
+    not has_a_digit(mark) and every j in 0..i { marks[j] != mark }
+  }
+}
+
 // Refuses a style in which two different labels could look the same, or a number could be misread.
 pub fn check_style(style: Style) fails Problem {
+  claim succeeds == is_usable(style)
+  claim succeeds or fails :bad_phrase(_) or fails :ambiguous(_)
+
   check_phrases(style.phrases)
   check_marks(style)
   if not is_clear_prefix(style) { fail :ambiguous(style.prefix) }
@@ -42,6 +63,9 @@ pub fn check_style(style: Style) fails Problem {
 }
 
 fn check_marks(style: Style) fails Problem {
+  claim succeeds == has_usable_marks(style)
+  claim succeeds or fails :ambiguous(_)
+
   var marks: List<Text> = [style.decimal_mark, style.minus_sign]
   for scale in style.scales { marks.push(scale.suffix) }
   if marks.first_where(mark => mark.is_blank()) is some(blank) { fail :ambiguous(blank) }

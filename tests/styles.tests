@@ -10,6 +10,58 @@ fn with_range(from_to: Str, style: Style = Style {}) -> Style {
   Style { ..style, phrases: Phrases { from_to } }
 }
 
+// The default style, with one phrase rewritten.
+fn with_phrase(which: Int, rewrite: fn(Str) -> Text) -> Style {
+  var phrases = Phrases {}
+  edit phrase = match which {
+    0 => phrases.any_value
+    1 => phrases.only
+    2 => phrases.under
+    3 => phrases.or_less
+    4 => phrases.over
+    5 => phrases.or_more
+    6 => phrases.from_to
+    7 => phrases.from_to_under
+    8 => phrases.over_to
+    else => phrases.over_to_under
+  }
+
+  phrase = rewrite(phrase)
+  Style { phrases }
+}
+
+test "each phrase is checked, whether or not the cuts need it" {
+  which = each(0..10)
+  expect labels(with_phrase(which, phrase => phrase + ` or {}`)) fails :bad_phrase(_)
+  if which > 0 {
+    expect labels(
+      with_phrase(which, phrase => phrase.replace_first(`{}`, "some"))
+    ) fails :bad_phrase(_)
+    expect labels(with_phrase(which, phrase => phrase.replace(`{}`, `1{}`))) fails :ambiguous(_)
+  }
+}
+
+test "no two phrases can be the same" {
+  all = [
+    `any value`,
+    `{}`,
+    `under {}`,
+    `{} or less`,
+    `over {}`,
+    `{} or more`,
+    `{} to {}`,
+    `{} to under {}`,
+    `over {} to {}`,
+    `over {} and under {}`,
+  ]
+  which = each(0..10)
+  for other, phrase in all {
+    if other != which and phrase.count(`{}`) == all[which].count(`{}`) {
+      expect labels(with_phrase(which, _ => phrase)) fails :ambiguous(part) and part == phrase
+    }
+  }
+}
+
 test "a prefix that would change a number is refused" {
   prefix = each(
     "1",
