@@ -7,7 +7,7 @@ pub module
 must only panic explicitly
 
 import ./cuts as cutting {
-  Gap, are_gaps_at, are_in_order, can_hold_a_value, is_in_band, is_possible,
+  Gap, are_gaps_at, are_in_order, can_hold_a_value, is_in_band, is_possible, is_the_problem,
 }
 import ./laws { leave_no_doubt, right_wordings_leave_no_doubt }
 import ./layout { Layout, choose_layout, is_right_and_short }
@@ -43,10 +43,7 @@ pub fn label(
       and step > 0
       and every band in 0..=cuts.size { can_hold_a_value(cuts, step, band) })
   claim (fails :bad_phrase(_) or fails :ambiguous(_)) == not is_usable(style)
-  claim if fails :empty_bands(listed) {
-    every band in 0..=cuts.size { listed.has(band) == not can_hold_a_value(cuts, step, band) }
-  }
-
+  claim if is_usable(style) and fails problem { is_the_problem(problem, cuts, step) }
   claim if succeeds {
     result.size == cuts.size + 1
       and every index, band in result { has_true_ends(band, index, cuts, step) }
@@ -70,7 +67,7 @@ fn plan(cuts: [Cut<Int>], step: Int, style: Style, places: Places) -> (List<Gap>
     fails Problem {
   claim succeeds
     == (step > 0 and every band in 0..=cuts.size { can_hold_a_value(cuts, step, band) })
-  claim not (fails :bad_phrase(_) or fails :ambiguous(_))
+  claim if fails problem { is_the_problem(problem, cuts, step) }
   claim if succeeds { leave_no_doubt(result.1.wordings, cuts, step) }
   claim if succeeds {
     are_gaps_at(result.0, cuts, step)

@@ -49,19 +49,43 @@ pub spec fn are_in_order(gaps: [Gap]) -> Bool {
   every i in 1..gaps.size { gaps[i - 1].first <= gaps[i].last }
 }
 
+spec fn is_lower(cut: Cut<Int>, other: Cut<Int>) -> Bool {
+  match (cut, other) {
+    (:starts_at(at) | :ends_at(at), :starts_at(other_at) | :ends_at(other_at)) => at < other_at
+  }
+}
+
+// Whether none of the first `count` cuts is lower than the one before it.
+spec fn rise_until(cuts: [Cut<Int>], count: Int) -> Bool {
+  0 <= count <= cuts.size and every i in 1..count { not is_lower(cuts[i], cuts[i - 1]) }
+}
+
+// Whether `problem` is the right one to report: a bad step, or else the first cut that's out of
+// order, or else all the empty bands, lowest first.
+pub spec fn is_the_problem(problem: Problem, cuts: [Cut<Int>], step: Int) -> Bool {
+  match problem {
+    :step_not_positive => step <= 0
+    :out_of_order(index) => step > 0
+      and 0 < index < cuts.size
+      and rise_until(cuts, index)
+      and is_lower(cuts[index], cuts[index - 1])
+    :empty_bands(listed) =>
+      step > 0 and rise_until(cuts, cuts.size) and are_the_empty_bands(listed, cuts, step)
+    :bad_phrase(_) | :ambiguous(_) => false
+  }
+}
+
+spec fn are_the_empty_bands(listed: [Int], cuts: [Cut<Int>], step: Int) -> Bool {
+  (every band in 0..=cuts.size { listed.has(band) == not can_hold_a_value(cuts, step, band) })
+    and (every band in listed { 0 <= band <= cuts.size })
+    and every i in 1..listed.size { listed[i - 1] < listed[i] }
+}
+
 // Returns the gap at each cut. Every band then holds at least one value.
 pub fn find_gaps(cuts: [Cut<Int>], step: Int) -> List<Gap> fails Problem {
   claim succeeds
     == (step > 0 and every band in 0..=cuts.size { can_hold_a_value(cuts, step, band) })
-  claim not (fails :bad_phrase(_) or fails :ambiguous(_))
-  claim if fails :empty_bands(listed) {
-    every band in 0..=cuts.size { listed.has(band) == not can_hold_a_value(cuts, step, band) }
-  }
-
-  claim if fails and step > 0 and cuts.map(cut => position(cut)).is_sorted() {
-    fails :empty_bands(_)
-  }
-
+  claim if fails problem { is_the_problem(problem, cuts, step) }
   claim if succeeds { are_gaps_at(result, cuts, step) and are_in_order(result) }
 
   if step <= 0 { fail :step_not_positive }
