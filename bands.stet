@@ -11,8 +11,7 @@ import ./cuts as cutting {
 }
 import ./laws { leave_no_doubt, right_wordings_leave_no_doubt }
 import ./layout { Layout, choose_layout, is_right_and_short }
-import ./numerals { write_number }
-import ./phrases as phrasing
+import ./phrases as phrasing { label_text }
 import ./problem
 import ./style as styling { is_usable }
 
@@ -49,14 +48,24 @@ pub fn label(
       and every index, band in result { has_true_ends(band, index, cuts, step) }
   }
 
+  claim if succeeds {
+    any layout: Layout {
+      layout.notation.places == places
+        and leave_no_doubt(layout.wordings, cuts, step)
+        and (any gaps: List<Gap> {
+          are_gaps_at(gaps, cuts, step) and is_right_and_short(layout, gaps, style)
+        })
+        and layout.wordings.size == result.size
+        and every index, band in result {
+          band.label == label_text(layout.wordings[index], layout.notation, style)
+        }
+    }
+  }
+
   styling.check_style(style)
   (gaps, layout) = plan(cuts, step, style, places)
   List.filled_by(gaps.size + 1, band => Band {
-    label: phrasing.spell(
-      layout.wordings[band],
-      style.phrases,
-      units => write_number(units, layout.notation, style),
-    ),
+    label: phrasing.spell(layout.wordings[band], layout.notation, style),
     first: gaps.get(band - 1)?.first,
     last: gaps.get(band)?.last,
   })
@@ -72,6 +81,7 @@ fn plan(cuts: [Cut<Int>], step: Int, style: Style, places: Places) -> (List<Gap>
   claim if succeeds {
     are_gaps_at(result.0, cuts, step)
       and are_in_order(result.0)
+      and result.1.notation.places == places
       and is_right_and_short(result.1, result.0, style)
   }
 

@@ -37,6 +37,34 @@ test "the caller's phrases are used" {
     == ["5未満", "ちょうど5", "6〜9", "10以上"]
 }
 
+test "each of the ten phrases is the caller's" {
+  phrases = Phrases {
+    any_value: "all",
+    only: `={}`,
+    under: `<{}`,
+    or_less: `≤{}`,
+    over: `>{}`,
+    or_more: `≥{}`,
+    from_to: `[{}; {}]`,
+    from_to_under: `[{}; {})`,
+    over_to: `({}; {}]`,
+    over_to_under: `({}; {})`,
+  }
+
+  style = Style { phrases }
+  expect decimal_labels([], 0.1, style) == ["all"]
+  expect decimal_labels(
+    [:starts_at(1), :starts_at(2), :ends_at(3), :ends_at(4), :starts_at(5)],
+    0.1,
+    style,
+  ) == ["<1", "[1; 2)", "[2; 3]", "(3; 4]", "(4; 5)", "≥5"]
+  expect decimal_labels([:ends_at(1), :ends_at(2)], 1, style) == ["≤1", "=2", ">2"]
+}
+
+test "a unit that looks like a placeholder isn't filled in" {
+  expect labels([:starts_at(5), :starts_at(10)], 1, Style { suffix: `{}` })[1] == `5{} to 9{}`
+}
+
 test "phrases that would leave a doubt are refused" {
   expect labels([], 1, Style { phrases: Phrases { under: "few" } }) fails :bad_phrase("few")
   expect labels([], 1, Style { phrases: Phrases { only: `{} {}` } }) fails :bad_phrase(`{} {}`)

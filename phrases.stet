@@ -1,6 +1,8 @@
 // The words around the numbers.
 
+import ./numerals { Notation, numeral, write_number }
 import ./problem { Problem }
+import ./style { Style }
 import ./wording { Wording }
 
 // Each `{}` stands for a number, and the lower one comes first. Write these as raw strings, in
@@ -20,20 +22,52 @@ pub data Phrases {
 
 pub const placeholder = `{}`
 
-// Returns the label for a wording, with each number written by `write`.
-pub fn spell(wording: Wording, phrases: Phrases, write: fn(Int) -> Text) -> Text {
-  numbers = wording.numbers()
-  var label = ""
-  for index, words in phrase_for(wording, phrases).split_text(placeholder).list() {
-    if index > 0 {
-      number = numbers.get(index - 1) else panic("check_phrases has counted the placeholders")
-      label.add(write(number))
-    }
+// The text of a label: the caller's phrase for its wording, with its numbers in their places.
+pub spec fn label_text(wording: Wording, notation: Notation, style: Style) -> [u8] {
+  phrases = style.phrases
+  match wording {
+    :any_value => phrases.any_value
+    :only(at) => filled(phrases.only, [at], notation, style)
+    :under(high) => filled(phrases.under, [high], notation, style)
+    :or_less(high) => filled(phrases.or_less, [high], notation, style)
+    :over(low) => filled(phrases.over, [low], notation, style)
+    :or_more(low) => filled(phrases.or_more, [low], notation, style)
+    :from_to(low, high) => filled(phrases.from_to, [low, high], notation, style)
+    :from_to_under(low, high) => filled(phrases.from_to_under, [low, high], notation, style)
+    :over_to(low, high) => filled(phrases.over_to, [low, high], notation, style)
+    :over_to_under(low, high) => filled(phrases.over_to_under, [low, high], notation, style)
+  }
+}
 
+spec fn filled(phrase: [u8], numbers: [Int], notation: Notation, style: Style) -> [u8] {
+  decreases numbers.size
+
+  number = numbers.first() else return phrase
+  at = phrase.find_bytes(`{}`) else return phrase
+  phrase[..at]
+    + numeral(number, notation, style)
+    + filled(phrase[at + 2..], numbers[1..], notation, style)
+}
+
+// Returns the label for a wording.
+pub fn spell(wording: Wording, notation: Notation, style: Style) -> Text {
+  proved require are_usable(style.phrases)
+  claim result == label_text(wording, notation, style)
+
+  numbers = wording.numbers()
+  var label = "", rest = phrase_for(wording, style.phrases)
+  for index, number in numbers {
+    invariant label + filled(rest, numbers[index..], notation, style)
+      == label_text(wording, notation, style)
+    invariant rest.count_occurrences(placeholder) == numbers.size - index
+
+    (words, after) = rest.cut_text(placeholder)
     label.add(words)
+    label.add(write_number(number, notation, style))
+    rest = after else panic("check_phrases has counted the placeholders")
   }
 
-  label
+  label + rest
 }
 
 pub fn phrase_for(wording: Wording, phrases: Phrases) -> Str {
