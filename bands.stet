@@ -10,7 +10,7 @@ import ./cuts as cutting {
   Gap, are_gaps_at, are_in_order, can_hold_a_value, is_in_band, is_possible, is_the_problem,
 }
 import ./laws { leave_no_doubt, right_wordings_leave_no_doubt }
-import ./layout { Layout, choose_layout, is_right_and_short }
+import ./layout { Layout, choose_layout, has_the_best_scale, is_right_and_short }
 import ./phrases as phrasing { label_text }
 import ./problem
 import ./style as styling { is_usable }
@@ -53,7 +53,9 @@ pub fn label(
       layout.notation.places == places
         and leave_no_doubt(layout.wordings, cuts, step)
         and (any gaps: List<Gap> {
-          are_gaps_at(gaps, cuts, step) and is_right_and_short(layout, gaps, style)
+          are_gaps_at(gaps, cuts, step)
+            and is_right_and_short(layout, gaps, style)
+            and has_the_best_scale(layout, gaps, places, style)
         })
         and layout.wordings.size == result.size
         and every index, band in result {
@@ -83,6 +85,7 @@ fn plan(cuts: [Cut<Int>], step: Int, style: Style, places: Places) -> (List<Gap>
       and are_in_order(result.0)
       and result.1.notation.places == places
       and is_right_and_short(result.1, result.0, style)
+      and has_the_best_scale(result.1, result.0, places, style)
   }
 
   gaps = cutting.find_gaps(cuts, step)

@@ -145,6 +145,16 @@ test "a scale that would read badly isn't used" {
   expect labels(starting_at([500, 1_000]))[1] == "500 to 999"
 }
 
+test "a tie goes to the scale that's listed first" {
+  (tens, hundreds) = (Scale { zeros: 1, suffix: "da" }, Scale { zeros: 2, suffix: "h" })
+  expect labels(starting_at([250]), 1, Style { scales: [tens, hundreds] })[0] == "under 25da"
+  expect labels(starting_at([250]), 1, Style { scales: [hundreds, tens] })[0] == "under 2.5h"
+}
+
+test "every digit of a fraction counts against a scale" {
+  expect labels(starting_at([1_234_000]))[0] == "under 1,234k"
+}
+
 test "the scales are the caller's" {
   scales: List<Scale> = [Scale { zeros: 4, suffix: "万" }, Scale { zeros: 8, suffix: "億" }]
   expect labels(starting_at([3_000_000]), 1, Style { scales }) == ["under 300万", "300万 or more"]

@@ -2,6 +2,7 @@
 // here shares code with the package.
 
 import bands { Cut, Places, Style }
+import ./round_cuts { Few, Legend, cut_at, in_order, position }
 
 // What a label says, in half units of the data. An end that's left out moves in by one half.
 data Reading { low: i128?, high: i128? }
@@ -56,12 +57,6 @@ fn scale_zeros(letter: u8) -> Int? { "kMBT".find(letter).map(index => 3 * (index
 fn admits(reading: Reading, value: Int) -> Bool {
   halves = i128(value) * 2
   (reading.low else halves) <= halves <= (reading.high else halves)
-}
-
-fn position(cut: Cut<Int>) -> Int {
-  match cut {
-    :starts_at(at) | :ends_at(at) => at
-  }
 }
 
 fn real_band(value: Int, cuts: [Cut<Int>]) -> Int {
@@ -119,38 +114,17 @@ fn check_call(cuts: [Cut<Int>], step: Int, style: Style, places: Places) -> Int?
 
 // Drops a cut beside an empty band until there are none, so that every input ends in labels.
 fn check_and_mend(unsorted: [Cut<Int>], step: Int, style: Style, places: Places) {
-  var cuts = unsorted.sorted_by(cut => (position(cut), cut is :ends_at(_)))
+  var cuts = in_order(unsorted)
   while check_call(cuts, step, style, places) is some(empty) { _ = cuts.remove(max(empty - 1, 0)) }
 }
 
-type Few = Int where 0 <= it <= 4
-type Leading = Int where -120 <= it <= 120
-type Nudge = Int where -1 <= it <= 1
-type Zeros = Int where 0 <= it <= 10
-type StepDigits = Int where 1 <= it <= 30
 type Step = Int where it > 0
 
-// A cut at a round number, or one unit from it. Those are the ones that tempt a label to round.
-data RoundCut { leading: Leading, extra_zeros: Few, nudge: Nudge, is_start: Bool }
-
 // The model is slow on long lists.
-type RoundCuts = List<RoundCut> where it.size <= 8
 type AnyCuts = List<Cut<Int>> where it.size <= 8
 
-test "round cuts read back as their bands" (
-  drawn: RoundCuts,
-  zeros: Zeros,
-  step_digits: StepDigits,
-  step_zeros: Zeros,
-  places: Few,
-  min_places: Few,
-) {
-  cuts = drawn.map(cut => {
-    at = cut.leading * 10.pow(zeros + cut.extra_zeros) + cut.nudge
-    cut_at(at, cut.is_start)
-  })
-
-  check_and_mend(cuts, step_digits * 10.pow(min(step_zeros, zeros)), Style { min_places }, places)
+test "round cuts read back as their bands" (legend: Legend, places: Few, min_places: Few) {
+  check_and_mend(legend.cuts(), legend.step(), Style { min_places }, places)
 }
 
 test "any cuts read back as their bands" (
@@ -171,8 +145,4 @@ test "every pair of small cuts reads back as its bands" {
       }
     }
   }
-}
-
-fn cut_at(at: Int, is_start: Bool) -> Cut<Int> {
-  if is_start { :starts_at(at) } else { :ends_at(at) }
 }
