@@ -1,58 +1,116 @@
 // Reads the finished labels as a person would, and compares that with the caller's cuts. Nothing
 // here shares code with the package.
 
-import bands { Cut, Places, Style }
+import bands { Cut, Phrases, Places, Scale, Style }
 import ./round_cuts { Few, Legend, cut_at, in_order, position }
 
 // What a label says, in half units of the data. An end that's left out moves in by one half.
-data Reading { low: i128?, high: i128? }
+data Reading { low: i128?, high: i128?, numbers: List<Number> }
 
-fn read_label(label: Str, places: Int) -> Reading {
-  halves = label.words().map(word => read_number(word, places).map(units => units * 2))
-  shape = label.words().map(word => if read_number(word, places) is none { word } else { "N" })
-  n = halves.filter_map(number => number)
-  match shape.join(" ") {
-    "any value" => Reading { low: none, high: none }
-    "N" => Reading { low: n[0], high: n[0] }
-    "under N" => Reading { low: none, high: n[0] - 1 }
-    "N or less" => Reading { low: none, high: n[0] }
-    "over N" => Reading { low: n[0] + 1, high: none }
-    "N or more" => Reading { low: n[0], high: none }
-    "N to N" => Reading { low: n[0], high: n[1] }
-    "N to under N" => Reading { low: n[0], high: n[1] - 1 }
-    "over N to N" => Reading { low: n[0] + 1, high: n[1] }
-    "over N and under N" => Reading { low: n[0] + 1, high: n[1] - 1 }
-    else => panic("can't read {label}")
+// A number in units of the data, and the zeros of the scale that it was written with.
+data Number { units: i128, zeros: Int }
+
+// Tries all ten phrases, and expects exactly one of them to match.
+fn read_label(label: Str, style: Style, places: Int) -> Reading {
+  var readings = List<Reading>()
+  for kind, phrase in all_of(style.phrases) {
+    numbers = match_phrase(label, phrase, style, places) else continue
+    n = numbers.map(number => number.units * 2)
+    readings.push(match kind {
+      0 => Reading { low: none, high: none, numbers }
+      1 => Reading { low: n[0], high: n[0], numbers }
+      2 => Reading { low: none, high: n[0] - 1, numbers }
+      3 => Reading { low: none, high: n[0], numbers }
+      4 => Reading { low: n[0] + 1, high: none, numbers }
+      5 => Reading { low: n[0], high: none, numbers }
+      6 => Reading { low: n[0], high: n[1], numbers }
+      7 => Reading { low: n[0], high: n[1] - 1, numbers }
+      8 => Reading { low: n[0] + 1, high: n[1], numbers }
+      else => Reading { low: n[0] + 1, high: n[1] - 1, numbers }
+    })
   }
+
+  [reading] = readings else panic("{label} has {readings.size} readings")
+  reading
 }
 
-// Returns a number such as -1,234.5k in units of the data, or none for any other word.
-fn read_number(word: Str, places: Int) -> i128? {
-  if not word.bytes.any(byte => byte.is_digit()) { return none }
+fn all_of(p: Phrases) -> List<Text> {
+  [
+    p.any_value,
+    p.only,
+    p.under,
+    p.or_less,
+    p.over,
+    p.or_more,
+    p.from_to,
+    p.from_to_under,
+    p.over_to,
+    p.over_to_under,
+  ]
+}
 
-  var number: i128 = 0, zeros = places, is_fraction = false
-  for byte in word.trim_prefix("-").bytes {
-    match byte {
-      '0'..='9' => {
-        number = number * 10 + i128(byte - '0')
-        if is_fraction { zeros -= 1 }
-      }
-      '.' => is_fraction = true
-      ',' => {}
-      else => zeros += scale_zeros(byte) else panic("can't read {word}")
+fn match_phrase(label: Str, phrase: Str, style: Style, places: Int) -> List<Number>? {
+  var numbers = List<Number>(), rest = label
+  for index, words in phrase.split_text(`{}`) {
+    if index > 0 {
+      sign = if rest.starts_with(style.minus_sign) { -1 } else { 1 }
+      (number, after) = try read_number(
+        try rest.trim_prefix(style.minus_sign).strip_prefix(style.prefix),
+        style,
+        places,
+      )
+      numbers.push(Number { ..number, units: sign * number.units })
+      rest = try after.strip_prefix(style.suffix)
+    }
+
+    rest = try rest.strip_prefix(words)
+  }
+
+  if rest.is_empty() { numbers } else { none }
+}
+
+// Reads as much as looks like one number, such as 1,234.5k, and returns it with the text after it.
+// It's none if there's no number, or one that's finer than the data.
+fn read_number(text: Str, style: Style, places: Int) -> (Number, Str)? {
+  from text
+
+  if not starts_with_a_digit(text) { return none }
+
+  var units: i128 = 0, zeros = places, is_fraction = false, rest = text
+  loop {
+    if starts_with_a_digit(rest) {
+      units = units * 10 + i128(rest[0] - '0')
+      if is_fraction { zeros -= 1 }
+      rest = rest[1..]
+    } else if not is_fraction and starts_with_a_digit(rest.trim_prefix(style.group_separator)) {
+      rest = rest.trim_prefix(style.group_separator)
+    } else if not is_fraction and starts_with_a_digit(rest.trim_prefix(style.decimal_mark)) {
+      rest = rest.trim_prefix(style.decimal_mark)
+      is_fraction = true
+    } else {
+      break
     }
   }
 
-  for _ in 0..zeros { number *= 10 }
-  for _ in zeros..0 {
-    if number % 10 != 0 { panic("{word} is finer than the data") }
-    number /= 10
+  // A reader knows that the k in "5kg" belongs to the unit.
+  scale = style.scales.first_where(
+    scale => rest.strip_prefix(scale.suffix) is some(after) and not after.starts_with("g")
+  )
+  if scale is some(used) {
+    zeros += used.zeros
+    rest = rest[used.suffix.size..]
   }
 
-  if word.starts_with("-") { -number } else { number }
+  for _ in 0..zeros { units *= 10 }
+  for _ in zeros..0 {
+    if units % 10 != 0 { return none }
+    units /= 10
+  }
+
+  (Number { units, zeros: scale?.zeros else 0 }, rest)
 }
 
-fn scale_zeros(letter: u8) -> Int? { "kMBT".find(letter).map(index => 3 * (index + 1)) }
+fn starts_with_a_digit(text: Str) -> Bool { text.get(0) is some(byte) and byte.is_digit() }
 
 fn admits(reading: Reading, value: Int) -> Bool {
   halves = i128(value) * 2
@@ -87,7 +145,7 @@ fn check_call(cuts: [Cut<Int>], step: Int, style: Style, places: Places) -> Int?
   }
 
   labeled = bands.label(cuts, step, style, places)
-  readings = labeled.map(band => read_label(band.label, places))
+  readings = labeled.map(band => read_label(band.label, style, places))
   expect labeled.size == members.size
   for index, band in labeled {
     for value in values {
@@ -96,7 +154,9 @@ fn check_call(cuts: [Cut<Int>], step: Int, style: Style, places: Places) -> Int?
 
     expect band.first == if index > 0 { members[index].min() } else { none }
     expect band.last == if index < cuts.size { members[index].max() } else { none }
-    expect band.label.has(' ') == (band.first is none or band.first != band.last)
+    is_one_number =
+      readings[index].numbers.size == 1 and readings[index].low == readings[index].high
+    expect is_one_number == (band.first is not none and band.first == band.last)
     if index > 0 {
       expect readings[index - 1].high is some(end)
         and readings[index].low is some(start)
@@ -105,10 +165,8 @@ fn check_call(cuts: [Cut<Int>], step: Int, style: Style, places: Places) -> Int?
   }
 
   // All the numbers but zero end with the same scale, or with none.
-  numbers = labeled
-    .flat_map(band => band.label.words().map(word => Text(word)))
-    .filter(word => read_number(word, places) is some(units) and units != 0)
-  expect Set.of(numbers.map(word => scale_zeros(word[word.size - 1]) else 0)).size <= 1
+  numbers = readings.flat_map(reading => reading.numbers).filter(number => number.units != 0)
+  expect Set.of(numbers.map(number => number.zeros)).size <= 1
   none
 }
 
@@ -125,6 +183,102 @@ type AnyCuts = List<Cut<Int>> where it.size <= 8
 
 test "round cuts read back as their bands" (legend: Legend, places: Few, min_places: Few) {
   check_and_mend(legend.cuts(), legend.step(), Style { min_places }, places)
+}
+
+type Locale = english | german | japanese | intervals
+type Unit = plain | dollars | rupees | kilograms | rate
+
+fn style_for(locale: Locale, unit: Unit) -> Style {
+  (prefix, suffix) = match unit {
+    :plain => ("", "")
+    :dollars => ("$", "")
+    :rupees => ("Rs.", "/h")
+    :kilograms => ("", "kg")
+    :rate => ("", " per 1,000")
+  }
+
+  style = Style { prefix, suffix }
+  match locale {
+    :english => style
+    :german => Style {
+      ..style,
+      phrases: phrases_from(
+        `alle|genau {}|unter {}|bis {}|über {}|ab {}|{}-{}|{} bis unter {}|über {} bis {}|über {} bis unter {}`
+      ),
+      scales: [Scale { zeros: 3, suffix: " Tsd." }, Scale { zeros: 6, suffix: " Mio." }],
+      decimal_mark: ",",
+      group_separator: ".",
+    }
+    :japanese => Style {
+      ..style,
+      phrases: phrases_from(
+        `全て|{}|{}未満|{}以下|{}超|{}以上|{}〜{}|{}以上{}未満|{}超{}以下|{}超{}未満`
+      ),
+      scales: [Scale { zeros: 4, suffix: "万" }, Scale { zeros: 8, suffix: "億" }],
+      group_separator: "",
+      minus_sign: "▲",
+    }
+    :intervals => Style {
+      ..style,
+      phrases: phrases_from(`all|= {}|< {}|≤ {}|> {}|≥ {}|[{}; {}]|[{}; {})|({}; {}]|({}; {})`),
+      decimal_mark: "·",
+      group_separator: "\u{202f}",
+      minus_sign: "−",
+    }
+  }
+}
+
+fn phrases_from(row: Str) -> Phrases {
+  [any_value, only, under, or_less, over, or_more, from_to, from_to_under, over_to, over_to_under] =
+    row.split_text("|") else panic("there are ten phrases")
+  Phrases {
+    any_value,
+    only,
+    under,
+    or_less,
+    over,
+    or_more,
+    from_to,
+    from_to_under,
+    over_to,
+    over_to_under,
+  }
+}
+
+// The reader takes each phrase's meaning from its field, so this pins down the English ones.
+test "the default style is the one in README.md" {
+  expect Style {} == Style {
+    phrases: phrases_from(
+      `any value|{}|under {}|{} or less|over {}|{} or more|{} to {}|{} to under {}|over {} to {}|over {} and under {}`
+    ),
+    prefix: "",
+    suffix: "",
+    min_places: 0,
+    scales: [
+      Scale { zeros: 3, suffix: "k" },
+      Scale { zeros: 6, suffix: "M" },
+      Scale { zeros: 9, suffix: "B" },
+      Scale { zeros: 12, suffix: "T" },
+    ],
+    decimal_mark: ".",
+    group_separator: ",",
+    minus_sign: "-",
+  }
+}
+
+test "labels in other languages and units read back as their bands" (
+  legend: Legend,
+  locale: Locale,
+  unit: Unit,
+  places: Few,
+  min_places: Few,
+) {
+  check_and_mend(
+    legend.cuts(),
+    legend.step(),
+    Style { ..style_for(locale, unit), min_places },
+    places,
+  )
 }
 
 test "any cuts read back as their bands" (
