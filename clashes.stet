@@ -44,9 +44,14 @@ fn ends_with_a_sign(words: Str, style: Style) -> Bool {
   without_sign(words, style) is some(rest) and not ends_with_a_letter(rest)
 }
 
+// Returns what's before the sign that `text` ends with. A currency symbol may follow, as in "-$5".
 fn without_sign(text: Str, style: Style) -> Str? {
-  if text.strip_suffix(style.minus_sign) is some(rest) { return rest }
+  from text
+
+  if text.strip_suffix(style.minus_sign) is some(lead) { return lead }
   var rest = text
+  if unicode.category(try rest.next_back()) is not :currency_symbol { rest = text }
+  if rest.strip_suffix(style.minus_sign) is some(lead) { return lead }
   if is_dash(try rest.next_back()) { rest } else { none }
 }
 
@@ -97,8 +102,9 @@ fn is_digit(char: Char) -> Bool {
 // The hyphen, the minus sign and the en dash.
 fn is_dash(char: Char) -> Bool { char is '-' | '\u{2212}' | '\u{2013}' }
 
+// Wide letters are left out. Chinese and Japanese have no spaces, so "低于-5" is "under -5".
 fn ends_with_a_letter(text: Str) -> Bool {
-  last_char(text) is some(last) and unicode.is_letter(last)
+  last_char(text) is some(last) and unicode.is_letter(last) and unicode.char_width(last) == 1
 }
 
 // Scripts without case are left out, since the 万 in "5万円" is still a scale.

@@ -281,6 +281,72 @@ test "labels in other languages and units read back as their bands" (
   )
 }
 
+// Finds the numbers in a label at a glance, knowing the marks and scales but none of the words or
+// units. It takes a dash for a sign unless it comes straight after a word, a number or a unit.
+fn numbers_at_a_glance(label: Str, style: Style, places: Int) -> List<i128> {
+  var seen = List<i128>(), rest = label
+  while not rest.is_empty() {
+    if not starts_with_a_digit(rest) {
+      _ = rest.next_char()
+      continue
+    }
+
+    before = label[..label.size - rest.size]
+    is_fraction =
+      before.strip_suffix(".") is some(lead) and not lead.ends_with(".") and not lead.ends_with("g")
+    is_negative = before.trim_suffix("$").strip_suffix("-") is some(lead)
+      and (lead.is_empty() or [" ", "-", "于"].any(end => lead.ends_with(end)))
+    (number, after) = read_number(rest, style, places) else break
+    if not is_fraction {
+      seen.push(if is_negative { -number.units } else { number.units })
+    }
+
+    rest = after
+  }
+
+  seen
+}
+
+type Slot = prefix | suffix | opening | middle | closing
+
+fn style_with(text: Str, slot: Slot, style: Style) -> Style {
+  match slot {
+    :prefix => Style { ..style, prefix: text }
+    :suffix => Style { ..style, suffix: text }
+    :opening => Style { ..style, phrases: Phrases { from_to: text + `{} to {}` } }
+    :middle => Style { ..style, phrases: Phrases { from_to: `{}` + text + `{}` } }
+    :closing => Style { ..style, phrases: Phrases { from_to: `{} to {}` + text } }
+  }
+}
+
+const pieces: List<Text> = ["", "1", "000", ",", ".", " ", "-", "$", "k ", "kg", "于"]
+
+test "whatever text a style puts beside a number, it's refused or the number reads the same" {
+  slot = each(Slot.all)
+  var misread = List<Text>()
+  for start in pieces.flat_map(first => pieces.map(second => first + second)) {
+    for end in pieces {
+      style = style_with(start + end, slot, Style {})
+      labeled = bands.label([:starts_at(5), :starts_at(900)], 1, style) catch :ambiguous(_) {
+        continue
+      }
+
+      // There are 9 places so that a stray fraction can be read too.
+      seen = numbers_at_a_glance(labeled[1].label, style, 9)
+      is_misread = not (seen.has(5_000_000_000) and seen.has(899_000_000_000))
+      if is_misread {
+        misread.push(labeled[1].label)
+        continue
+      }
+
+      check_and_mend([:starts_at(-12_345), :starts_at(-5), :starts_at(2_500)], 1, style, 1)
+      check_and_mend([:starts_at(-5_000), :starts_at(20_000)], 1_000, style, 0)
+    }
+  }
+
+  expect misread == []
+}
+
 test "any cuts read back as their bands" (
   cuts: AnyCuts,
   step: Step,

@@ -104,6 +104,7 @@ test "a range whose words would change a number is refused" {
     `-{} to {}`,
     `{} to -{}`,
     `{} -{}`,
+    `-${} to ${}`,
     `{}--{}`,
     `.{} to {}`,
     `{} to .{}`,
@@ -114,7 +115,17 @@ test "a range whose words would change a number is refused" {
 }
 
 test "an open end whose words would change its number is refused" {
-  under = each(`-{}`, `<-{}`, `–{}`, `under 1{}`, `under .{}`, `under {}0`, `under {}M`)
+  under = each(
+    `-{}`,
+    `<-{}`,
+    `–{}`,
+    `under 1{}`,
+    `under .{}`,
+    `under {}0`,
+    `under {}M`,
+    `低于-{}`,
+    `低于.{}`,
+  )
   expect labels(Style { phrases: Phrases { under } }) fails :ambiguous(part) and part == under
 }
 
@@ -163,6 +174,7 @@ test "phrases in real use are accepted" {
     (`{}-{}`, "5-9"),
     (`{}–{}`, "5–9"),
     (`{} - {}`, "5 - 9"),
+    (`${}-${}`, "$5-$9"),
     (`{}..{}`, "5..9"),
     (`[{}, {}]`, "[5, 9]"),
     (`{} to {} per 1,000`, "5 to 9 per 1,000"),
