@@ -37,31 +37,15 @@ pub fn label(
   places: Places = 0,
 ) -> List<Band<Int>> fails Problem {
   claim terminates
-  claim succeeds
-    == (is_usable(style)
-      and step > 0
-      and every band in 0..=cuts.size { can_hold_a_value(cuts, step, band) })
-  claim (fails :bad_phrase(_) or fails :ambiguous(_)) == not is_usable(style)
-  claim if is_usable(style) and fails problem { is_the_problem(problem, cuts, step) }
+  claim succeeds == can_be_labeled(cuts, step, style)
+  claim if fails problem { is_the_reason(problem, cuts, step, style) }
   claim if succeeds {
     result.size == cuts.size + 1
-      and every index, band in result { has_true_ends(band, index, cuts, step) }
+      and every index, band in result { are_true_ends(band.first, band.last, index, cuts, step) }
   }
 
   claim if succeeds {
-    any layout: Layout {
-      layout.notation.places == places
-        and leave_no_doubt(layout.wordings, cuts, step)
-        and (any gaps: List<Gap> {
-          are_gaps_at(gaps, cuts, step)
-            and is_right_and_short(layout, gaps, style)
-            and has_the_best_scale(layout, gaps, places, style)
-        })
-        and layout.wordings.size == result.size
-        and every index, band in result {
-          band.label == label_text(layout.wordings[index], layout.notation, style)
-        }
-    }
+    are_the_labels(result.map(band => band.label), cuts, step, style, places)
   }
 
   styling.check_style(style)
@@ -94,24 +78,74 @@ fn plan(cuts: [Cut<Int>], step: Int, style: Style, places: Places) -> (List<Gap>
   (gaps, layout)
 }
 
+spec fn can_be_labeled(cuts: [Cut<Int>], step: Int, style: Style) -> Bool {
+  is_usable(style)
+    and step > 0
+    and every band in 0..=cuts.size { can_hold_a_value(cuts, step, band) }
+}
+
+spec fn is_the_reason(problem: Problem, cuts: [Cut<Int>], step: Int, style: Style) -> Bool {
+  if is_usable(style) {
+    is_the_problem(problem, cuts, step)
+  } else {
+    problem is :bad_phrase(_) | :ambiguous(_)
+  }
+}
+
 // Whether `first` and `last` are in the band, with none of its values beyond them, and are missing
 // only at an open end.
-spec fn has_true_ends(band: Band<Int>, index: Int, cuts: [Cut<Int>], step: Int) -> Bool {
-  (band.first is none) == (index == 0)
-    and (band.last is none) == (index == cuts.size)
-    and (band.first is not some(first)
-      or (is_possible(first, step) and is_in_band(first, cuts, index)))
-    and (band.last is not some(last) or (is_possible(last, step) and is_in_band(last, cuts, index)))
+spec fn are_true_ends(first: Int?, last: Int?, index: Int, cuts: [Cut<Int>], step: Int) -> Bool {
+  (first is none) == (index == 0)
+    and (last is none) == (index == cuts.size)
+    and (first is not some(low) or (is_possible(low, step) and is_in_band(low, cuts, index)))
+    and (last is not some(high) or (is_possible(high, step) and is_in_band(high, cuts, index)))
     and every value: Int {
       if is_possible(value, step) and is_in_band(value, cuts, index) {
-        (band.first else value) <= value <= (band.last else value)
+        (first else value) <= value <= (last else value)
       }
     }
+}
+
+// Whether these are the texts of wordings that leave no doubt, at the best scale and precision.
+spec fn are_the_labels(
+  labels: [Text],
+  cuts: [Cut<Int>],
+  step: Int,
+  style: Style,
+  places: Places,
+) -> Bool {
+  any layout: Layout {
+    layout.notation.places == places
+      and leave_no_doubt(layout.wordings, cuts, step)
+      and (any gaps: List<Gap> {
+        are_gaps_at(gaps, cuts, step)
+          and is_right_and_short(layout, gaps, style)
+          and has_the_best_scale(layout, gaps, places, style)
+      })
+      and layout.wordings.size == labels.size
+      and every band, text in labels {
+        text == label_text(layout.wordings[band], layout.notation, style)
+      }
+  }
 }
 
 // Does the same as `label`, for any Decimal type.
 pub fn label_decimals<D: Decimal>(cuts: [Cut<D>], step: D, style: Style = Style {}) -> List<Band<D>>
     fails Problem {
+  spec counted = cuts.map(cut => counted_in_units(cut))
+  claim terminates
+  claim succeeds == can_be_labeled(counted, step.units, style)
+  claim if fails problem { is_the_reason(problem, counted, step.units, style) }
+  claim if succeeds {
+    result.size == cuts.size + 1 and every index, band in result {
+      are_true_ends(band.first?.units, band.last?.units, index, counted, step.units)
+    }
+  }
+
+  claim if succeeds {
+    are_the_labels(result.map(band => band.label), counted, step.units, style, D.places)
+  }
+
   label(cuts.map(cut => in_units(cut)), step.units, style, D.places).map(band => Band {
     label: band.label,
     first: band.first.map(units => D.units(units)),
@@ -120,6 +154,13 @@ pub fn label_decimals<D: Decimal>(cuts: [Cut<D>], step: D, style: Style = Style 
 }
 
 fn in_units<D: Decimal>(cut: Cut<D>) -> Cut<Int> {
+  match cut {
+    :starts_at(at) => :starts_at(at.units)
+    :ends_at(at) => :ends_at(at.units)
+  }
+}
+
+spec fn counted_in_units<D: Decimal>(cut: Cut<D>) -> Cut<Int> {
   match cut {
     :starts_at(at) => :starts_at(at.units)
     :ends_at(at) => :ends_at(at.units)

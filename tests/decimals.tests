@@ -1,0 +1,42 @@
+// Compares `label_decimals` with `label`, whose text the other tests read back.
+
+import bands { Band, Cut, Places, Style }
+import ./round_cuts { Few, Legend, position, with_no_empty_band }
+
+type Whole = Decimal(0)
+type Mills = Decimal(3)
+type Finest = Decimal(18)
+
+fn check_type<D: Decimal>(cuts: [Cut<Int>], step: Int, style: Style, places: Places) {
+  decimal_cuts: List<Cut<D>> = cuts.map(cut => {
+    at = D.units(position(cut))
+    if cut is :starts_at(_) { :starts_at(at) } else { :ends_at(at) }
+  })
+
+  expected = bands.label(cuts, step, style, places) catch problem {
+    expect bands.label_decimals(decimal_cuts, D.units(step), style) fails same and same == problem
+    return
+  }
+
+  expect expected == bands.label_decimals(decimal_cuts, D.units(step), style)
+    .map(band => Band { label: band.label, first: band.first?.units, last: band.last?.units })
+}
+
+fn check_types(cuts: [Cut<Int>], step: Int, style: Style) {
+  check_type<Whole>(cuts, step, style, 0)
+  check_type<Mills>(cuts, step, style, 3)
+  check_type<Finest>(cuts, step, style, 18)
+}
+
+test "decimals are labeled as their units are" (legend: Legend, min_places: Few) {
+  style = Style { prefix: "$", min_places }
+  check_types(with_no_empty_band(legend.cuts(), legend.step()), legend.step(), style)
+}
+
+test "decimals are refused as their units are" (cuts: List<Cut<Int>>, step: Int, suffix: Text) {
+  check_types(cuts, step, Style { suffix })
+}
+
+test "any style at all gives the same answer for both" (style: Style) {
+  check_types([:ends_at(-1_500), :starts_at(2_000_000)], 1, style)
+}
