@@ -37,6 +37,7 @@ pub fn label(
   places: Places = 0,
 ) -> List<Band<Int>> fails Problem {
   claim terminates
+  claim never panics
   claim succeeds == can_be_labeled(cuts, step, style)
   claim if fails problem { is_the_reason(problem, cuts, step, style) }
   claim if succeeds {
@@ -134,6 +135,7 @@ pub fn label_decimals<D: Decimal>(cuts: [Cut<D>], step: D, style: Style = Style 
     fails Problem {
   spec counted = cuts.map(cut => counted_in_units(cut))
   claim terminates
+  claim never panics
   claim succeeds == can_be_labeled(counted, step.units, style)
   claim if fails problem { is_the_reason(problem, counted, step.units, style) }
   claim if succeeds {
