@@ -76,10 +76,6 @@ pub proof fn numerals_are_exact(units: Int, notation: Notation, style: Style) {
   needed = fraction_digits(units.abs(), places_of(notation))
   fraction_digits_are_exact(units.abs(), places_of(notation))
   zeros_multiply(decimal(whole_part(units, notation)) + needed, fraction.size - needed.size)
-  prove digits
-    == decimal(whole_part(units, notation))
-      + needed
-      + repeated_byte('0', fraction.size - needed.size)
   power_of_sum(10, needed.size, fraction.size - needed.size)
 }
 
@@ -119,7 +115,6 @@ fn split_digits(units: Int, places: Size, min_places: Places) -> Digits {
   written = "{units}"
   unsigned = written.trim_prefix("-")
   prove unsigned == decimal(units.abs())
-  proof digits_are_chars(unsigned)
   all = unsigned.pad_start(places + 1, '0')
   point = all.size - places
   prove all == zero_padded(units.abs(), places + 1)

@@ -11,7 +11,6 @@ proof fn padded_digits_split(count: Int, places: Int) {
   if places > 0 {
     padded_digits_split(count / 10, places - 1)
     prove count / 10 / 10.power(places - 1) == count / 10.power(places)
-    prove zero_padded(count, places + 1) == zero_padded(count / 10, places) + [u8('0' + count % 10)]
   }
 }
 
@@ -36,12 +35,7 @@ proof fn last_digits_are_exact(count: Int, places: Int) {
   claim value_of_digits(decimal(count / 10.power(places)) + last_digits(count, places), 10) == count
   claim every digit in last_digits(count, places) { '0' <= digit <= '9' }
 
-  if places == 0 {
-    decimal_back(count)
-  } else {
-    last_digits_are_exact(count / 10, places - 1)
-    prove count / 10 / 10.power(places - 1) == count / 10.power(places)
-  }
+  if places == 0 { decimal_back(count) } else { last_digits_are_exact(count / 10, places - 1) }
 }
 
 proof fn fraction_digits_are_exact(count: Int, places: Int) {
@@ -57,7 +51,6 @@ proof fn fraction_digits_are_exact(count: Int, places: Int) {
 
   if places > 0 and count % 10 == 0 {
     fraction_digits_are_exact(count / 10, places - 1)
-    prove count / 10 / 10.power(places - 1) == count / 10.power(places)
   } else {
     last_digits_are_exact(count, places)
   }
