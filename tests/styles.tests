@@ -139,11 +139,13 @@ test "the caller's own marks count too" {
 
   prefix = each("·", ".", "1_", "1·", "▲", "-")
   expect labels(Style { ..style, prefix }) fails :ambiguous(part) and part == prefix
-  for suffix in ["_000", "·5", ",000", "万円"] {
+  for suffix in ["_000", "·5", ",000", ".5", "万円"] {
     expect labels(Style { ..style, suffix }) fails :ambiguous(part) and part == suffix
   }
 
   expect labels(with_range(`{} to ▲{}`, style)) fails :ambiguous(`{} to ▲{}`)
+  expect labels(with_range(`{} to ▲${}`, style)) fails :ambiguous(`{} to ▲${}`)
+  expect labels(with_range(`{} to ¤{}`, Style { minus_sign: "¤" })) fails :ambiguous(`{} to ¤{}`)
   expect labels(Style { group_separator: " to " }) fails :ambiguous(`{} to {}`)
   expect labels(Style { minus_sign: "٠" }) fails :ambiguous("٠")
 }
@@ -155,6 +157,11 @@ test "words and units that are only harmful together are refused" {
   expect labels(with_range(`{},{}`, Style { prefix: "1st " })) fails :ambiguous(`{},{}`)
   expect labels(with_range(`{}-{}`, Style { suffix: each(".-", "% ") })) fails :ambiguous(`{}-{}`)
   expect labels(with_range(`{}{}`, Style { suffix: "%" })) fails :ambiguous(`{}{}`)
+}
+
+test "a unit can keep a number apart from the digits in a phrase" {
+  expect labels(with_range(`2024 {} to {}`, Style { prefix: "$" }))[1] == "2024 $5 to $9"
+  expect labels(with_range(`{} to {} 2024`, Style { suffix: "%" }))[1] == "5% to 9% 2024"
 }
 
 test "units in real use are accepted" {
