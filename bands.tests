@@ -31,6 +31,13 @@ test "an empty band is reported" {
   expect "{Problem.empty_bands([1, 3])}" == "no value can fall in the bands at indexes [1, 3]"
 }
 
+test "the other problems say what's wrong" {
+  expect "{Problem.step_not_positive}" == "the step must be more than zero"
+  expect "{Problem.out_of_order(2)}" == "the cut at index 2 is lower than the one before it"
+  expect "{Problem.bad_phrase("few")}" == `the phrase "few" needs one {} for each of its numbers`
+  expect "{Problem.ambiguous("1")}" == `"1" in the style could be read in more than one way`
+}
+
 test "the caller's phrases are used" {
   phrases = Phrases { under: `{}未満`, only: `ちょうど{}`, from_to: `{}〜{}`, or_more: `{}以上` }
   expect labels([:starts_at(5), :starts_at(6), :starts_at(10)], 1, Style { phrases })
