@@ -37,3 +37,5 @@
 - A style is checked before the cuts, and all of it is checked, even phrases that they don't need.
 - ".", "," and "'" always count as marks, and a hyphen, "−" and "–" as minus signs, whatever the
   style's own are. Digits of any script count as digits, and so do such characters as "²" and "½".
+- A dot or a hyphen may come between a letter and a number, as in "Rs.5", but not after a Chinese,
+  Japanese or Korean letter. A prefix can have no minus sign anywhere.

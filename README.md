@@ -71,30 +71,58 @@ A prefix, a suffix or a phrase is refused if it would:
 |-|-|-|
 | Put a digit beside a number, with no more than spaces or one mark between | prefix `1`, suffix `,000`, `{},{}` | suffix ` per 1,000`, `[{}, {}]` |
 | Put nothing but spaces between two numbers | `{}{}`, `{} {}` | `{} - {}` |
-| Put a minus sign or a dash before a number | prefix `-`, `{} -{}` | `{}-{}`, `under-{}` |
+| Put a minus sign or a dash before a number | prefix `-`, `{} -{}`, `-${}` | `{}-{}`, `under-{}` |
 | Put a decimal mark before a number | prefix `.` | prefix `Rs.`, `{}..{}` |
 | Put one of the style's scales after a number | suffix `k`, unless `scales` leaves it out | suffix `kg` |
 
 Other text is taken on trust, so the suffixes `e3` and ` million` pass.
 
 ## What's proved
-These are proved of the phrase and the numbers that `label` chooses for each band, for all inputs:
+These are proved of what `label` returns, for all inputs.
+
+**The text**
+- Each label is your phrase for one wording, with its numbers in their places, lowest first.
+- Each number has its sign, your unit and marks, and the one scale that all the labels share, which
+  zero goes without. Its digits are worth exactly that number, and its fraction ends in no zero that
+  `min_places` didn't ask for.
+
+**What it says,** taking each phrase to mean what its English default does
 - Every possible value fits exactly one label, and that's the label of its real band. So shortening
   a number never moves a value.
 - Each label ends before the next starts, so not even a number between two values fits both.
 - A band gets the wording for a single value exactly when its first and last values are the same.
 - At the chosen scale, no right set of labels has fewer decimal places, unless `min_places` asks for
   more.
-
-It's also proved that:
+- The scale is none, or one of yours that NOTES.md doesn't say to pass over. The labels that the
+  package would write at any other of those have no fewer digits. A tie goes to no scale, and then
+  to the first listed.
 - A band's `first` and `last` are its real first and last values.
-- The cuts are accepted exactly when the step is positive and every band can hold a value. If they're
-  in order and some bands can't, the failure lists all of those, and no band that can.
-- `label` ends, and has no overflow or index out of range.
 
-**Only tested:** writing the chosen phrases and numbers as text, choosing the scale, refusing a bad
-style, and the conversions in `label_decimals`. tests/reader.tests reads the finished English labels
-back with a parser of its own, and compares them with the cuts.
+**When it fails**
+- It succeeds exactly when the style is accepted, the step is positive and every band can hold a
+  value.
+- A style is refused exactly when one of its ten phrases has the wrong number of `{}` or repeats
+  another, a mark is blank or repeated, or clashes.stet objects to a mark, the prefix, the suffix or
+  a phrase.
+- Otherwise a failure names a bad step, or else the first cut that's out of order, or else all the
+  empty bands and no others.
+- It always ends, and never panics.
 
-**Checked at run time:** two cases that only a bug here could cause would panic. One is finding no
-precision that works, and the other is a phrase with more `{}` than numbers.
+The same is proved of `label_decimals` for Decimals with 0, 1, 2 and 18 places. It's the same code
+for the others, of which 3 places is also tested.
+
+**Where the proofs stop.** They say what the text is made of, and not how a person reads it. Nothing
+checks that your phrases mean what they should.
+
+**Only tested:**
+- That clashes.stet objects to the right things, which are digits in marks and the table above.
+  tests/styles.tests has styles that it must refuse and accept, and tests/reader.tests tries every
+  short run of some troublesome characters on each side of a number.
+- That the finished text can be read in only one way. tests/reader.tests parses it back in four
+  styles of wording and five units, and compares it with the cuts.
+- The choice among wordings that are all right, such as "5 to 9" or "5 to under 10".
+  tests/model.tests compares whole labels with a plain model of NOTES.md.
+- The default phrases, scales and marks, which part of a bad style a failure names, and the messages.
+
+**Checked at run time:** nothing that these rules depend on. The code has two `panic` calls, and
+it's proved that no call reaches them.
