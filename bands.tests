@@ -152,6 +152,22 @@ test "a scale that would read badly isn't used" {
   expect labels(starting_at([500, 1_000]))[1] == "500 to 999"
 }
 
+test "a scale isn't used where it would run into the unit" {
+  expect labels(starting_at([5_000]), 1, Style { suffix: "m²" })[0] == "under 5,000m²"
+  expect labels(starting_at([5_000]), 1, Style { suffix: "mph" })[0] == "under 5,000mph"
+  expect labels(starting_at([5_000]), 1, Style { phrases: Phrases { under: `under {}m²` } })
+    == ["under 5,000m²", "5,000 or more"]
+}
+
+test "a scale is still used where it stands apart from the unit" {
+  expect labels(starting_at([5_000]), 1, Style { suffix: " m²" })[0] == "under 5k m²"
+  expect labels(starting_at([5_000]), 1, Style { suffix: "€" })[0] == "under 5k€"
+  expect labels(starting_at([5_000]), 1, Style { suffix: "%", phrases: Phrases { under: `{}ish` } })
+    == ["5k%ish", "5k% or more"]
+  scales: List<Scale> = [Scale { zeros: 3, suffix: "k" }, Scale { zeros: 4, suffix: "万" }]
+  expect labels(starting_at([50_000]), 1, Style { scales, suffix: "km" })[0] == "under 5万km"
+}
+
 test "a tie goes to the scale that's listed first" {
   (tens, hundreds) = (Scale { zeros: 1, suffix: "da" }, Scale { zeros: 2, suffix: "h" })
   expect labels(starting_at([250]), 1, Style { scales: [tens, hundreds] })[0] == "under 25da"
