@@ -92,9 +92,10 @@ fn read_number(text: Str, style: Style, places: Int) -> (Number, Str)? {
     }
   }
 
-  // A reader knows that the k in "5kg" belongs to the unit.
+  // A reader takes Latin letters that touch as one word, so the k in "5kg" belongs to the unit.
   scale = style.scales.first_where(
-    scale => rest.strip_prefix(scale.suffix) is some(after) and not after.starts_with("g")
+    scale => rest.strip_prefix(scale.suffix) is some(after)
+      and not (ends_with_a_letter(scale.suffix) and starts_with_a_letter(after))
   )
   if scale is some(used) {
     zeros += used.zeros
@@ -111,6 +112,10 @@ fn read_number(text: Str, style: Style, places: Int) -> (Number, Str)? {
 }
 
 fn starts_with_a_digit(text: Str) -> Bool { text.get(0) is some(byte) and byte.is_digit() }
+
+fn starts_with_a_letter(text: Str) -> Bool { text.get(0) is some(byte) and byte.is_letter() }
+
+fn ends_with_a_letter(text: Str) -> Bool { text.bytes.last() is some(byte) and byte.is_letter() }
 
 fn admits(reading: Reading, value: Int) -> Bool {
   halves = i128(value) * 2
