@@ -32,6 +32,9 @@
 - The scale with the fewest digits in all wins. A tie goes to no scale, and then to the first listed.
 - A scale is passed over unless it drops a whole digit (no "2.345k"), more than half the nonzero
   numbers reach it, and none of them is below a tenth of it (no "0.01k").
+- A scale is also passed over if it would join a letter in the suffix or in any phrase. So the
+  suffix "m²" gives "5,000m²" and never "5km²", while " m²" gives "5k m²". Only letters that have
+  case join, so "5万km" is written.
 - Zero has no scale's suffix, and a minus sign comes before the prefix, as in "-$5".
 - Digits are grouped in threes.
 - A style is checked before the cuts, and all of it is checked, even phrases that they don't need.

@@ -3,8 +3,8 @@
 // These rules aim to refuse no more than that, so "Rs.5", "5kg", "5 per 1,000" and "5-9" all pass.
 
 import unicode
-import ./phrases { placeholder }
-import ./style { Style }
+import ./phrases { every_kind, phrase_for, placeholder }
+import ./style { Scale, Style }
 
 pub fn is_clear_prefix(style: Style) -> Bool {
   is_clear_before(style.prefix, style)
@@ -22,6 +22,17 @@ pub fn is_clear_phrase(phrase: Str, style: Style) -> Bool {
     and is_clear_before(opening + style.prefix, style)
     and (closing is none or is_clear_between(words, style))
     and is_clear_after(style.suffix + (closing else words), style)
+}
+
+// Whether a scale would join the letters after it in some label, as in "5km²" for 5,000m².
+pub fn runs_into_a_word(scale: Scale, style: Style) -> Bool {
+  for wording in every_kind {
+    for index, words in phrase_for(wording, style.phrases).split_text(placeholder) {
+      if index > 0 and make_one_word(scale.suffix, style.suffix + words) { return true }
+    }
+  }
+
+  false
 }
 
 fn is_clear_between(words: Str, style: Style) -> Bool {
@@ -110,8 +121,15 @@ fn ends_with_a_letter(text: Str) -> Bool {
 // Scripts without case are left out, since the 万 in "5万円" is still a scale.
 fn continues_a_word(text: Str) -> Bool {
   var rest = text
-  rest.next_char() is some(next) and (unicode.is_lower(next) or unicode.is_upper(next))
+  rest.next_char() is some(next) and has_case(next)
 }
+
+// Scripts without case are left out, since the 万 in "5万km" is still a scale.
+fn make_one_word(left: Str, right: Str) -> Bool {
+  last_char(left) is some(last) and has_case(last) and continues_a_word(right)
+}
+
+fn has_case(char: Char) -> Bool { unicode.is_lower(char) or unicode.is_upper(char) }
 
 fn last_char(text: Str) -> Char? {
   var rest = text

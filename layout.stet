@@ -1,5 +1,6 @@
 // Chooses the scale and the precision that all the labels share.
 
+import ./clashes { runs_into_a_word }
 import ./cuts { Gap, are_in_order }
 import ./numerals { Notation, count_digits, digit_count }
 import ./style { Places, Scale, Style }
@@ -52,7 +53,7 @@ spec fn option(index: Int, gaps: [Gap], places: Places, style: Style) -> Layout?
   }
 
   scale = style.scales[index - 1]
-  if places + scale.zeros > 18 { return none }
+  if places + scale.zeros > 18 or runs_into_a_word(scale, style) { return none }
   scaled = round_off(gaps, Notation { places, scale }, places + scale.zeros)
   if suits_its_scale(scaled, places + scale.zeros) { scaled } else { none }
 }
@@ -88,7 +89,9 @@ pub fn choose_layout(gaps: [Gap], places: Places, style: Style) -> Layout {
     // Beyond this range, one of the scale is more units than an Int can count.
     scale_zeros = Places.of(places + scale.zeros) else continue
     scaled = round_off(gaps, Notation { places, scale }, scale_zeros)
-    if reads_well(scaled, scale_zeros) and total_digits(scaled, style) < total_digits(best, style) {
+    if reads_well(scaled, scale_zeros)
+        and total_digits(scaled, style) < total_digits(best, style)
+        and not runs_into_a_word(scale, style) {
       best = scaled
       spec chosen = index + 1
     }
