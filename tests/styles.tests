@@ -90,6 +90,12 @@ test "a suffix that would change a number is refused" {
   expect labels(Style { suffix }) fails :ambiguous(part) and part == suffix
 }
 
+test "a scale that can't be the start of a word is refused before letters too" {
+  scales: List<Scale> = [Scale { zeros: 3, suffix: " тыс." }, Scale { zeros: 4, suffix: "万" }]
+  suffix = each(" тыс.руб.", "万km")
+  expect labels(Style { scales, suffix }) fails :ambiguous(part) and part == suffix
+}
+
 test "a range whose words would change a number is refused" {
   phrase = each(
     `{}{}`,
