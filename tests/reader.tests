@@ -352,6 +352,22 @@ test "whatever text a style puts beside a number, it's refused or the number rea
   expect misread == []
 }
 
+test "whatever follows a scale in a style, it's refused or the number isn't read as scaled" {
+  plain = style_for(each(Locale.all), :plain)
+  slot = each(Slot.suffix, Slot.middle, Slot.closing)
+  for scale in plain.scales {
+    for tail in pieces {
+      style = style_with(scale.suffix + tail, slot, plain)
+      labeled = bands.label([:starts_at(5), :starts_at(900)], 1, style) catch :ambiguous(_) {
+        continue
+      }
+
+      seen = numbers_at_a_glance(labeled[1].label, style, 0)
+      expect seen.has(5) and seen.has(899)
+    }
+  }
+}
+
 test "any cuts read back as their bands" (
   cuts: AnyCuts,
   step: Step,
