@@ -79,7 +79,7 @@ fn is_clear_before(text: Str, style: Style) -> Bool {
 fn is_clear_after(text: Str, style: Style) -> Bool {
   if before_first_digit(text) is some(gap) and joins_digits(gap, style) { return false }
   style.scales.all(
-    scale => text.strip_prefix(scale.suffix) is not some(rest) or continues_a_word(rest)
+    scale => text.strip_prefix(scale.suffix) is not some(rest) or make_one_word(scale.suffix, rest)
   )
 }
 
@@ -118,15 +118,13 @@ fn ends_with_a_letter(text: Str) -> Bool {
   last_char(text) is some(last) and unicode.is_letter(last) and unicode.char_width(last) == 1
 }
 
-// Scripts without case are left out, since the 万 in "5万円" is still a scale.
-fn continues_a_word(text: Str) -> Bool {
-  var rest = text
-  rest.next_char() is some(next) and has_case(next)
-}
-
 // Scripts without case are left out, since the 万 in "5万km" is still a scale.
 fn make_one_word(left: Str, right: Str) -> Bool {
-  last_char(left) is some(last) and has_case(last) and continues_a_word(right)
+  var rest = right
+  last_char(left) is some(last)
+    and has_case(last)
+    and rest.next_char() is some(next)
+    and has_case(next)
 }
 
 fn has_case(char: Char) -> Bool { unicode.is_lower(char) or unicode.is_upper(char) }
