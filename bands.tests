@@ -68,6 +68,22 @@ test "each of the ten phrases is the caller's" {
   expect decimal_labels([:ends_at(1), :ends_at(2)], 1, style) == ["≤1", "=2", ">2"]
 }
 
+test "a minus sign is kept apart from a letter, where it would pass for a hyphen" {
+  style = Style { phrases: Phrases { under: `U{}`, from_to: `{}to{}` } }
+  expect labels([:starts_at(-9), :starts_at(-4), :starts_at(5)], 1, style)
+    == ["U -9", "-9to -5", "-4to4", "5 or more"]
+  expect labels([:starts_at(18)], 1, style)[0] == "U18"
+}
+
+test "a minus sign that can't pass for a hyphen gets no space" {
+  expect labels([:starts_at(-5)], 1, Style { phrases: Phrases { under: `<{}` } })[0] == "<-5"
+  expect labels([:starts_at(-5)], 1, Style { phrases: Phrases { under: `低于{}` } })[0] == "低于-5"
+  expect labels([:starts_at(-5)], 1, Style {
+    phrases: Phrases { under: `U{}` },
+    minus_sign: "−",
+  })[0] == "U−5"
+}
+
 test "a unit that looks like a placeholder isn't filled in" {
   expect labels([:starts_at(5), :starts_at(10)], 1, Style { suffix: `{}` })[1] == `5{} to 9{}`
 }
