@@ -287,7 +287,7 @@ test "labels in other languages and units read back as their bands" (
 }
 
 // Finds the numbers in a label at a glance, knowing the marks and scales but none of the words or
-// units. It takes a dash for a sign unless it comes straight after a word, a number or a unit.
+// units. It takes a dash for a sign unless it comes straight after a word or a number.
 fn numbers_at_a_glance(label: Str, style: Style, places: Int) -> List<i128> {
   var seen = List<i128>(), rest = label
   while not rest.is_empty() {
@@ -300,7 +300,7 @@ fn numbers_at_a_glance(label: Str, style: Style, places: Int) -> List<i128> {
     is_fraction =
       before.strip_suffix(".") is some(lead) and not lead.ends_with(".") and not lead.ends_with("g")
     is_negative = before.trim_suffix("$").strip_suffix("-") is some(lead)
-      and (lead.is_empty() or [" ", "-", "于"].any(end => lead.ends_with(end)))
+      and not (ends_with_a_letter(lead) or lead.bytes.last()?.is_digit() == true)
     (number, after) = read_number(rest, style, places) else break
     if not is_fraction {
       seen.push(if is_negative { -number.units } else { number.units })
@@ -347,6 +347,22 @@ test "whatever text a style puts beside a number, it's refused or the number rea
       check_and_mend([:starts_at(-12_345), :starts_at(-5), :starts_at(2_500)], 1, style, 1)
       check_and_mend([:starts_at(-5_000), :starts_at(20_000)], 1_000, style, 0)
     }
+  }
+
+  expect misread == []
+}
+
+test "whatever words a phrase has, it's refused or its negative numbers read as negative" {
+  slot = each(Slot.opening, Slot.middle, Slot.closing)
+  var misread = List<Text>()
+  for words in pieces.flat_map(first => pieces.map(second => first + second)) {
+    style = style_with(words, slot, Style {})
+    labeled = bands.label([:starts_at(-899), :starts_at(-4)], 1, style) catch :ambiguous(_) {
+      continue
+    }
+
+    seen = numbers_at_a_glance(labeled[1].label, style, 0)
+    if not (seen.has(-899) and seen.has(-5)) { misread.push(labeled[1].label) }
   }
 
   expect misread == []
