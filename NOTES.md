@@ -36,6 +36,8 @@
   suffix "m²" gives "5,000m²" and never "5km²", while " m²" gives "5k m²". Only letters that have
   case join, so "5万km" is written.
 - Zero has no scale's suffix, and a minus sign comes before the prefix, as in "-$5".
+- Where a minus sign would come straight after a letter and pass for a hyphen, it gets a space
+  before it. So `U{}` gives "U18" and "U -5".
 - Digits are grouped in threes.
 - A style is checked before the cuts, and all of it is checked, even phrases that they don't need.
 - ".", "," and "'" always count as marks, and a hyphen, "−" and "–" as minus signs, whatever the

@@ -81,7 +81,8 @@ Other text is taken on trust, so the suffixes `e3` and ` million` pass.
 These are proved of what `label` returns, for all inputs.
 
 **The text**
-- Each label is your phrase for one wording, with its numbers in their places, lowest first.
+- Each label is your phrase for one wording, with its numbers in their places, lowest first. The
+  only thing that may be added is a space before a minus sign.
 - Each number has its sign, your unit and marks, and the one scale that all the labels share, which
   zero goes without. Its digits are worth exactly that number, and its fraction ends in no zero that
   `min_places` didn't ask for.

@@ -35,6 +35,11 @@ pub fn runs_into_a_word(scale: Scale, style: Style) -> Bool {
   false
 }
 
+// Whether a minus sign straight after these words would pass for a hyphen, as in "under-5".
+pub fn hides_a_sign(words: Str, style: Style) -> Bool {
+  ends_with_a_letter(words) and is_hyphen(style.minus_sign)
+}
+
 fn is_clear_between(words: Str, style: Style) -> Bool {
   between = style.suffix + words + style.prefix
   not words.is_blank()
@@ -113,6 +118,11 @@ fn is_digit(char: Char) -> Bool {
 // The hyphen, the minus sign and the en dash.
 fn is_dash(char: Char) -> Bool { char is '-' | '\u{2212}' | '\u{2013}' }
 
+// Whether a sign also serves to join words, as every dash but the true minus sign does.
+fn is_hyphen(sign: Str) -> Bool {
+  first_char(sign) is some(first) and is_dash(first) and first != '\u{2212}'
+}
+
 // Wide letters are left out. Chinese and Japanese have no spaces, so "低于-5" is "under -5".
 fn ends_with_a_letter(text: Str) -> Bool {
   last_char(text) is some(last) and unicode.is_letter(last) and unicode.char_width(last) == 1
@@ -120,14 +130,18 @@ fn ends_with_a_letter(text: Str) -> Bool {
 
 // Scripts without case are left out, since the 万 in "5万km" is still a scale.
 fn make_one_word(left: Str, right: Str) -> Bool {
-  var rest = right
   last_char(left) is some(last)
     and has_case(last)
-    and rest.next_char() is some(next)
+    and first_char(right) is some(next)
     and has_case(next)
 }
 
 fn has_case(char: Char) -> Bool { unicode.is_lower(char) or unicode.is_upper(char) }
+
+fn first_char(text: Str) -> Char? {
+  var rest = text
+  rest.next_char()
+}
 
 fn last_char(text: Str) -> Char? {
   var rest = text

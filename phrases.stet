@@ -1,5 +1,6 @@
 // The words around the numbers.
 
+import ./clashes { hides_a_sign }
 import ./numerals { Notation, numeral, write_number }
 import ./problem { Problem }
 import ./style { Style }
@@ -39,12 +40,13 @@ pub spec fn label_text(wording: Wording, notation: Notation, style: Style) -> [u
   }
 }
 
-spec fn filled(phrase: [u8], numbers: [Int], notation: Notation, style: Style) -> [u8] {
+spec fn filled(phrase: Str, numbers: [Int], notation: Notation, style: Style) -> [u8] {
   decreases numbers.size
 
   number = numbers.first() else return phrase
   at = phrase.find_bytes(`{}`) else return phrase
   phrase[..at]
+    + (if number < 0 and hides_a_sign(phrase[..at], style) { " ".bytes } else { [] })
     + numeral(number, notation, style)
     + filled(phrase[at + 2..], numbers[1..], notation, style)
 }
@@ -63,6 +65,7 @@ pub fn spell(wording: Wording, notation: Notation, style: Style) -> Text {
 
     (words, after) = rest.cut_text(placeholder)
     label.add(words)
+    if number < 0 and hides_a_sign(words, style) { label.add(" ") }
     label.add(write_number(number, notation, style))
     rest = after else panic("check_phrases has counted the placeholders")
   }

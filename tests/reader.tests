@@ -64,6 +64,7 @@ fn match_phrase(label: Str, phrase: Str, style: Style, places: Int) -> List<Numb
     }
 
     rest = try rest.strip_prefix(words)
+    if ends_with_a_letter(words) and rest.starts_with(" -") { rest = rest[1..] }
   }
 
   if rest.is_empty() { numbers } else { none }
