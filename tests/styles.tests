@@ -135,6 +135,18 @@ test "an open end whose words would change its number is refused" {
   expect labels(Style { phrases: Phrases { under } }) fails :ambiguous(part) and part == under
 }
 
+test "a minus sign in a phrase is refused after a letter, or before any currency" {
+  under = each(`under−{}`, `under▲{}`, `-US${}`, `-€ {}`)
+  expect labels(Style { phrases: Phrases { under }, minus_sign: "▲" }) fails :ambiguous(part)
+    and part == under
+}
+
+test "a range's dash is refused if a scale would leave it touching just the second number" {
+  scales: List<Scale> = [Scale { zeros: 3, suffix: "k " }]
+  expect labels(with_range(`{}-{}`, Style { scales })) fails :ambiguous(`{}-{}`)
+  expect labels(with_range(`{}-{}`, Style { scales, suffix: "m" }))[1] == "5m-9m"
+}
+
 test "the caller's own marks count too" {
   style = Style {
     decimal_mark: "·",
@@ -188,6 +200,11 @@ test "phrases in real use are accepted" {
     (`{}–{}`, "5–9"),
     (`{} - {}`, "5 - 9"),
     (`${}-${}`, "$5-$9"),
+    (`US${}-US${}`, "US$5-US$9"),
+    (`€ {}–€ {}`, "€ 5–€ 9"),
+    (`€ {} - € {}`, "€ 5 - € 9"),
+    (`{}kg–{}kg`, "5kg–9kg"),
+    (`10-year {} to {}`, "10-year 5 to 9"),
     (`{}..{}`, "5..9"),
     (`[{}, {}]`, "[5, 9]"),
     (`{} to {} per 1,000`, "5 to 9 per 1,000"),
