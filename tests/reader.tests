@@ -369,6 +369,48 @@ test "whatever words a phrase has, it's refused or its negative numbers read as 
   expect misread == []
 }
 
+test "no phrase can write a positive number as the package writes a negative one" {
+  minus_sign = each("-", "−", "–", "▲")
+  var accepted = List<Text>()
+  for words in pieces {
+    for prefix in ["", "$", "US$", "€ ", "R$ ", "₨"] {
+      style = Style { minus_sign, prefix, phrases: Phrases { under: words + `{}` } }
+      negative = bands.label([:starts_at(-7)], 1, style) catch :ambiguous(_) { continue }
+      phrases = Phrases { under: negative[0].label.replace("7", `{}`) }
+      positive = bands.label([:starts_at(7)], 1, Style {
+        minus_sign,
+        phrases,
+      }) catch :ambiguous(_) {
+        continue
+      }
+
+      accepted.push(positive[0].label)
+    }
+  }
+
+  expect accepted == []
+}
+
+test "whatever a scale ends with, it's refused or a range's dash isn't read as a sign" {
+  var misread = List<Text>()
+  for end in [" ", "-", " -", "k"] {
+    style = style_with("-", :middle, Style { scales: [Scale { zeros: 3, suffix: "k" + end }] })
+    labeled = bands.label(
+      [:starts_at(5_000), :starts_at(9_000)],
+      1_000,
+      style,
+    ) catch :ambiguous(_) {
+      continue
+    }
+
+    if numbers_at_a_glance(labeled[1].label, style, 0) != [5_000, 8_000] {
+      misread.push(labeled[1].label)
+    }
+  }
+
+  expect misread == []
+}
+
 test "whatever follows a scale in a style, it's refused or the number isn't read as scaled" {
   plain = style_for(each(Locale.all), :plain)
   slot = each(Slot.suffix, Slot.middle, Slot.closing)
