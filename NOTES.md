@@ -43,4 +43,5 @@
 - ".", "," and "'" always count as marks, and a hyphen, "−" and "–" as minus signs, whatever the
   style's own are. Digits of any script count as digits, and so do such characters as "²" and "½".
 - A dot or a hyphen may come between a letter and a number, as in "Rs.5", but not after a Chinese,
-  Japanese or Korean letter. A prefix can have no minus sign anywhere.
+  Japanese or Korean letter. A minus sign that isn't also a hyphen, such as "−" or "▲", may not. A
+  prefix can have no minus sign anywhere.

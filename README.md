@@ -71,7 +71,7 @@ A prefix, a suffix or a phrase is refused if it would:
 |-|-|-|
 | Put a digit beside a number, with no more than spaces or one mark between | prefix `1`, suffix `,000`, `{},{}` | suffix ` per 1,000`, `[{}, {}]` |
 | Put nothing but spaces between two numbers | `{}{}`, `{} {}` | `{} - {}` |
-| Put a minus sign or a dash before a number | prefix `-`, `{} -{}`, `-${}` | `{}-{}`, `under-{}` |
+| Put a minus sign or a dash before a number | prefix `-`, `{} -{}`, `-US${}` | `{}-{}`, `under-{}` |
 | Put a decimal mark before a number | prefix `.` | prefix `Rs.`, `{}..{}` |
 | Put one of the style's scales after a number | suffix `k`, unless `scales` leaves it out | suffix `kg` |
 

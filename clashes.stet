@@ -50,25 +50,39 @@ fn is_clear_between(words: Str, style: Style) -> Bool {
 
 // A dash that touches both numbers, as in "5-9", isn't read as a sign.
 fn is_range_dash(words: Str, style: Style) -> Bool {
-  without_sign(words, style) == ""
-    and without_sign(style.suffix, style) is none
-    and not (last_char(style.suffix) is some(last) and last.is_space())
+  split_at_sign(words, style) is some(("", _))
+    and can_precede_a_dash(style.suffix, style)
+    and style.scales.all(scale => can_precede_a_dash(scale.suffix + style.suffix, style))
+}
+
+fn can_precede_a_dash(unit: Str, style: Style) -> Bool {
+  split_at_sign(unit, style) is none and not (last_char(unit) is some(last) and last.is_space())
 }
 
 // A hyphen after a letter, as in "under-5", isn't read as a sign either.
 fn ends_with_a_sign(words: Str, style: Style) -> Bool {
-  without_sign(words, style) is some(rest) and not ends_with_a_letter(rest)
+  split_at_sign(words, style) is some((lead, sign))
+    and not (is_hyphen(sign) and ends_with_a_letter(lead))
 }
 
-// Returns what's before the sign that `text` ends with. A currency symbol may follow, as in "-$5".
-fn without_sign(text: Str, style: Style) -> Str? {
+// Returns what's before the sign that `text` ends with, and the sign. A currency may follow it, as
+// in "-$5", "-US$5" and "-€ 5".
+fn split_at_sign(text: Str, style: Style) -> (Str, Str)? {
   from text
 
-  if text.strip_suffix(style.minus_sign) is some(lead) { return lead }
-  var rest = text
-  if unicode.category(try rest.next_back()) is not :currency_symbol { rest = text }
-  if rest.strip_suffix(style.minus_sign) is some(lead) { return lead }
-  if is_dash(try rest.next_back()) { rest } else { none }
+  if split_off_sign(text, style) is some(parts) { return parts }
+  var rest = unicode.split_suffix_where(text, char => char.is_space()).0
+  if unicode.category(try rest.next_back()) is not :currency_symbol { return none }
+  split_off_sign(rest, style)
+    else split_off_sign(unicode.split_suffix_where(rest, has_case).0, style)
+}
+
+fn split_off_sign(text: Str, style: Style) -> (Str, Str)? {
+  from text
+
+  if text.strip_suffix(style.minus_sign) is some(lead) { return (lead, text[lead.size..]) }
+  var lead = text
+  if is_dash(try lead.next_back()) { (lead, text[lead.size..]) } else { none }
 }
 
 // Whether text can come just before a number's digits, without adding to them or making them a
