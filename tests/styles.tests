@@ -194,6 +194,11 @@ test "units in real use are accepted" {
   expect labels(Style { suffix: "k", scales: [] })[1] == "5k to 9k"
 }
 
+test "a dot may follow a letter that carries a vowel sign or an accent" {
+  prefix = each("रु.", "ரூ.", "e\u{301}.")
+  expect labels(Style { prefix })[1] == "{prefix}5 to {prefix}9"
+}
+
 test "phrases in real use are accepted" {
   for (phrase, label) in [
     (`{}-{}`, "5-9"),
