@@ -199,6 +199,20 @@ test "a dot may follow a letter that carries a vowel sign or an accent" {
   expect labels(Style { prefix })[1] == "{prefix}5 to {prefix}9"
 }
 
+fn is_accepted(style: Style) -> Bool {
+  _ = labels(style) catch :ambiguous(_) { return false }
+  true
+}
+
+test "a combining mark doesn't change whether a dot or a hyphen may follow" {
+  base = each("e", "र", "ש", "か", "$", " ")
+  mark = each("\u{301}", "\u{941}", "\u{940}", "\u{5b4}\u{5bc}", "\u{3099}")
+  for end in [".", "-"] {
+    expect is_accepted(with_range(base + mark + end + `{} to {}`))
+      == is_accepted(with_range(base + end + `{} to {}`))
+  }
+}
+
 test "phrases in real use are accepted" {
   for (phrase, label) in [
     (`{}-{}`, "5-9"),
