@@ -139,18 +139,28 @@ fn is_hyphen(sign: Str) -> Bool {
 
 // Wide letters are left out. Chinese and Japanese have no spaces, so "低于-5" is "under -5".
 fn ends_with_a_letter(text: Str) -> Bool {
-  last_char(text) is some(last) and unicode.is_letter(last) and unicode.char_width(last) == 1
+  last_letter(text) is some(last) and unicode.char_width(last) == 1
 }
 
 // Scripts without case are left out, since the 万 in "5万km" is still a scale.
 fn make_one_word(left: Str, right: Str) -> Bool {
-  last_char(left) is some(last)
+  last_letter(left) is some(last)
     and has_case(last)
     and first_char(right) is some(next)
     and has_case(next)
 }
 
 fn has_case(char: Char) -> Bool { unicode.is_lower(char) or unicode.is_upper(char) }
+
+// Returns the letter that `text` ends with, looking past any accents or vowel signs on it.
+fn last_letter(text: Str) -> Char? {
+  (bare, _) = unicode.split_suffix_where(
+    text,
+    char => unicode.category(char) is :nonspacing_mark | :spacing_mark,
+  )
+  last = try last_char(bare)
+  if unicode.is_letter(last) { last } else { none }
+}
 
 fn first_char(text: Str) -> Char? {
   var rest = text
