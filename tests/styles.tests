@@ -168,6 +168,39 @@ test "the caller's own marks count too" {
   expect labels(Style { minus_sign: "٠" }) fails :ambiguous("٠")
 }
 
+test "a mark that can't be seen is refused" {
+  mark = each("\u{200e}", "\u{ad}", " \u{200f}")
+  expect labels(Style { minus_sign: mark }) fails :ambiguous(part) and part == mark
+  expect labels(Style { decimal_mark: mark }) fails :ambiguous(part) and part == mark
+  expect labels(Style { scales: [Scale { zeros: 3, suffix: mark }] }) fails :ambiguous(part)
+    and part == mark
+}
+
+test "text is refused if it looks like text that is" {
+  for prefix in ["－", "‐", "‑", "—", "．", ".\u{200e}", "1\u{200e}"] {
+    expect labels(Style { prefix }) fails :ambiguous(part) and part == prefix
+  }
+
+  for suffix in ["’000", "，000", "\u{200e}0", "ｋ", "\u{200b}k"] {
+    expect labels(Style { suffix }) fails :ambiguous(part) and part == suffix
+  }
+
+  expect labels(with_range("\{}\u{200e}\{}")) fails :ambiguous(_)
+  expect labels(Style { group_separator: "．" }) fails :ambiguous("．")
+  scales: List<Scale> = [Scale { zeros: 6, suffix: " Mio." }]
+  expect labels(Style { scales, suffix: "\u{a0}Mio. €" }) fails :ambiguous("\u{a0}Mio. €")
+}
+
+test "a scale doesn't run into a unit that's written as one character" {
+  expect bands.label([:starts_at(5_000)], 1, Style { suffix: "㎡" })[0].label == "under 5,000㎡"
+}
+
+test "direction marks and wide forms are kept in the labels" {
+  style = Style { minus_sign: "\u{200e}-", suffix: "\u{a0}\u{200f}₪" }
+  expect bands.label([:starts_at(-5)], 1, style)[0].label == "under \u{200e}-5\u{a0}\u{200f}₪"
+  expect labels(with_range(`{}－{}`, Style { suffix: "％" }))[1] == "5％－9％"
+}
+
 test "words and units that are only harmful together are refused" {
   expect labels(with_range(`{} to {}000`, Style { suffix: "," })) fails :ambiguous(`{} to {}000`)
   expect labels(with_range(`1{} to {}`, Style { prefix: " " })) fails :ambiguous(`1{} to {}`)
