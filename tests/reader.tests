@@ -427,6 +427,48 @@ test "whatever follows a scale in a style, it's refused or the number isn't read
   }
 }
 
+// Pairs of a plain text and one that looks like it.
+const look_alikes: List<(Text, Text)> = [
+  ("-", "－"),
+  ("-", "\u{2010}"),
+  ("-", "\u{2011}"),
+  ("-", "\u{2012}"),
+  ("-", "\u{2014}"),
+  ("-", "\u{2015}"),
+  ("-", "\u{200e}-\u{200e}"),
+  (".", "．"),
+  (".", "\u{61c}.\u{61c}"),
+  (",", "，"),
+  (" ", "\u{a0}"),
+  (" ", "\u{200f} \u{200f}"),
+  ("1", "\u{ad}1\u{ad}"),
+  ("k", "ｋ"),
+  ("k", "\u{2068}k\u{2069}"),
+  ("kg", "㎏"),
+  ("$", "＄"),
+]
+
+// The labels have a negative number, and would be shorter with a scale.
+fn outcome(style: Style) -> Text {
+  labeled = bands.label([:starts_at(-5_000), :starts_at(9_000)], 1_000, style) catch :ambiguous(_) {
+    return "refused"
+  }
+
+  labeled[1].label
+}
+
+test "text that looks the same is treated the same" {
+  slot = each(Slot.all)
+  for (plain, alike) in look_alikes {
+    for other in pieces {
+      for (before, after) in [(other, Text("")), (Text(""), other)] {
+        expect outcome(style_with(before + alike + after, slot, Style {})).replace(alike, plain)
+          == outcome(style_with(before + plain + after, slot, Style {}))
+      }
+    }
+  }
+}
+
 test "any cuts read back as their bands" (
   cuts: AnyCuts,
   step: Step,
