@@ -3,32 +3,36 @@
 // These rules aim to refuse no more than that, so "Rs.5", "5kg", "5 per 1,000" and "5-9" all pass.
 
 import unicode
+import ./look { Look, as_seen }
 import ./phrases { every_kind, phrase_for, placeholder }
 import ./style { Scale, Style }
 
-pub fn is_clear_prefix(style: Style) -> Bool {
-  is_clear_before(style.prefix, style)
-    and not style.prefix.contains(style.minus_sign)
-    and not style.prefix.chars.any(char => is_dash(char))
+pub fn is_clear_prefix(look: Look) -> Bool {
+  is_clear_before(look.prefix, look)
+    and not look.prefix.contains(look.minus_sign)
+    and not look.prefix.chars.any(char => is_dash(char))
 }
 
-pub fn is_clear_suffix(style: Style) -> Bool { is_clear_after(style.suffix, style) }
+pub fn is_clear_suffix(look: Look) -> Bool { is_clear_after(look.suffix, look) }
 
 // Whether a phrase's words, together with the prefix and the suffix, leave its numbers as they are.
-pub fn is_clear_phrase(phrase: Str, style: Style) -> Bool {
-  (opening, rest) = phrase.cut_text(placeholder)
+pub fn is_clear_phrase(phrase: Str, look: Look) -> Bool {
+  (start, rest) = phrase.cut_text(placeholder)
   (words, closing) = (rest else return true).cut_text(placeholder)
-  not ends_with_a_sign(opening, style)
-    and is_clear_before(opening + style.prefix, style)
-    and (closing is none or is_clear_between(words, style))
-    and is_clear_after(style.suffix + (closing else words), style)
+  opening = as_seen(start)
+  not ends_with_a_sign(opening, look)
+    and is_clear_before(opening + look.prefix, look)
+    and (closing is none or is_clear_between(as_seen(words), look))
+    and is_clear_after(look.suffix + as_seen(closing else words), look)
 }
 
 // Whether a scale would join the letters after it in some label, as in "5km²" for 5,000m².
 pub fn runs_into_a_word(scale: Scale, style: Style) -> Bool {
   for wording in every_kind {
     for index, words in phrase_for(wording, style.phrases).split_text(placeholder) {
-      if index > 0 and make_one_word(scale.suffix, style.suffix + words) { return true }
+      if index > 0 and make_one_word(as_seen(scale.suffix), as_seen(style.suffix + words)) {
+        return true
+      }
     }
   }
 
@@ -37,81 +41,78 @@ pub fn runs_into_a_word(scale: Scale, style: Style) -> Bool {
 
 // Whether a minus sign straight after these words would pass for a hyphen, as in "under-5".
 pub fn hides_a_sign(words: Str, style: Style) -> Bool {
-  ends_with_a_letter(words) and is_hyphen(style.minus_sign)
+  ends_with_a_letter(as_seen(words)) and is_hyphen(as_seen(style.minus_sign))
 }
 
-fn is_clear_between(words: Str, style: Style) -> Bool {
-  between = style.suffix + words + style.prefix
+fn is_clear_between(words: Str, look: Look) -> Bool {
+  between = look.suffix + words + look.prefix
   not words.is_blank()
-    and (not ends_with_a_sign(words, style) or is_range_dash(words, style))
-    and is_clear_before(between, style)
-    and is_clear_after(between + "0", style)  // The 0 stands for the second number.
+    and (not ends_with_a_sign(words, look) or is_range_dash(words, look))
+    and is_clear_before(between, look)
+    and is_clear_after(between + "0", look)  // The 0 stands for the second number.
 }
 
 // A dash that touches both numbers, as in "5-9", isn't read as a sign.
-fn is_range_dash(words: Str, style: Style) -> Bool {
-  split_at_sign(words, style) is some(("", _))
-    and can_precede_a_dash(style.suffix, style)
-    and style.scales.all(scale => can_precede_a_dash(scale.suffix + style.suffix, style))
+fn is_range_dash(words: Str, look: Look) -> Bool {
+  split_at_sign(words, look) is some(("", _))
+    and can_precede_a_dash(look.suffix, look)
+    and look.scales.all(scale => can_precede_a_dash(scale + look.suffix, look))
 }
 
-fn can_precede_a_dash(unit: Str, style: Style) -> Bool {
-  split_at_sign(unit, style) is none and not (last_char(unit) is some(last) and last.is_space())
+fn can_precede_a_dash(unit: Str, look: Look) -> Bool {
+  split_at_sign(unit, look) is none and not (last_char(unit) is some(last) and last.is_space())
 }
 
 // A hyphen after a letter, as in "under-5", isn't read as a sign either.
-fn ends_with_a_sign(words: Str, style: Style) -> Bool {
-  split_at_sign(words, style) is some((lead, sign))
+fn ends_with_a_sign(words: Str, look: Look) -> Bool {
+  split_at_sign(words, look) is some((lead, sign))
     and not (is_hyphen(sign) and ends_with_a_letter(lead))
 }
 
 // Returns what's before the sign that `text` ends with, and the sign. A currency may follow it, as
 // in "-$5", "-US$5" and "-€ 5".
-fn split_at_sign(text: Str, style: Style) -> (Str, Str)? {
+fn split_at_sign(text: Str, look: Look) -> (Str, Str)? {
   from text
 
-  if split_off_sign(text, style) is some(parts) { return parts }
+  if split_off_sign(text, look) is some(parts) { return parts }
   var rest = unicode.split_suffix_where(text, char => char.is_space()).0
   if unicode.category(try rest.next_back()) is not :currency_symbol { return none }
-  split_off_sign(rest, style)
-    else split_off_sign(unicode.split_suffix_where(rest, has_case).0, style)
+  split_off_sign(rest, look) else split_off_sign(unicode.split_suffix_where(rest, has_case).0, look)
 }
 
-fn split_off_sign(text: Str, style: Style) -> (Str, Str)? {
+fn split_off_sign(text: Str, look: Look) -> (Str, Str)? {
   from text
 
-  if text.strip_suffix(style.minus_sign) is some(lead) { return (lead, text[lead.size..]) }
+  if text.strip_suffix(look.minus_sign) is some(lead) { return (lead, text[lead.size..]) }
   var lead = text
   if is_dash(try lead.next_back()) { (lead, text[lead.size..]) } else { none }
 }
 
 // Whether text can come just before a number's digits, without adding to them or making them a
 // fraction. The dots in "Rs.5" and "5..9" don't.
-fn is_clear_before(text: Str, style: Style) -> Bool {
-  if after_last_digit(text) is some(gap) and joins_digits(gap, style) { return false }
-  rest = text.strip_suffix(style.decimal_mark) else text.strip_suffix(".") else return true
+fn is_clear_before(text: Str, look: Look) -> Bool {
+  if after_last_digit(text) is some(gap) and joins_digits(gap, look) { return false }
+  rest = text.strip_suffix(look.decimal_mark) else text.strip_suffix(".") else return true
   ends_with_a_letter(rest) or rest.ends_with(".")
 }
 
 // Whether text can come just after a number's digits, without adding to them or scaling them. The k
 // in "5kg" is part of a longer word, so it doesn't.
-fn is_clear_after(text: Str, style: Style) -> Bool {
-  if before_first_digit(text) is some(gap) and joins_digits(gap, style) { return false }
-  style.scales.all(
-    scale => text.strip_prefix(scale.suffix) is not some(rest) or make_one_word(scale.suffix, rest)
-  )
+fn is_clear_after(text: Str, look: Look) -> Bool {
+  if before_first_digit(text) is some(gap) and joins_digits(gap, look) { return false }
+  look.scales.all(scale => text.strip_prefix(scale) is not some(rest) or make_one_word(scale, rest))
 }
 
 // Whether two digits with this between them could be read as parts of one number. Readers know the
 // common marks, whichever ones the style uses.
-fn joins_digits(gap: Str, style: Style) -> Bool {
+fn joins_digits(gap: Str, look: Look) -> Bool {
   gap.is_blank()
     or gap is "." | "," | "'"
-    or gap == style.decimal_mark
-    or gap == style.group_separator
+    or gap == look.decimal_mark
+    or gap == look.group_separator
 }
 
-pub fn has_a_digit(text: Str) -> Bool { before_first_digit(text) is not none }
+pub fn has_a_digit(text: Str) -> Bool { before_first_digit(as_seen(text)) is not none }
 
 fn before_first_digit(text: Str) -> Str? {
   (gap, rest) = unicode.split_prefix_where(text, char => not is_digit(char))
@@ -129,8 +130,8 @@ fn is_digit(char: Char) -> Bool {
   unicode.category(char) is :decimal_number | :other_number
 }
 
-// The hyphen, the minus sign and the en dash.
-fn is_dash(char: Char) -> Bool { char is '-' | '\u{2212}' | '\u{2013}' }
+// The hyphens, the straight dashes and the minus sign.
+fn is_dash(char: Char) -> Bool { char is '-' | '\u{2010}'..='\u{2015}' | '\u{2212}' }
 
 // Whether a sign also serves to join words, as every dash but the true minus sign does.
 fn is_hyphen(sign: Str) -> Bool {

@@ -1,6 +1,7 @@
 // The caller's choices about how labels look.
 
 import ./clashes { has_a_digit, is_clear_phrase, is_clear_prefix, is_clear_suffix }
+import ./look { Look, look_alike, looks_blank }
 import ./phrases { Phrases, are_usable, check_phrases, every_kind, listed, phrase_for }
 import ./problem { Problem }
 
@@ -32,18 +33,19 @@ pub data Style {
 // Whether a style has none of the faults that README.md lists. What counts as a clash with a number
 // is up to clashes.stet, which is only tested.
 pub spec fn is_usable(style: Style) -> Bool {
+  look = Look(style)
   are_usable(style.phrases)
     and has_usable_marks(style)
-    and is_clear_prefix(style)
-    and is_clear_suffix(style)
-    and every entry in listed(style.phrases) { is_clear_phrase(entry.0, style) }
+    and is_clear_prefix(look)
+    and is_clear_suffix(look)
+    and every entry in listed(style.phrases) { is_clear_phrase(entry.0, look) }
 }
 
 spec fn has_usable_marks(style: Style) -> Bool {
   required = [style.decimal_mark, style.minus_sign] + style.scales.map(scale => scale.suffix)
   marks = required + [style.group_separator]
-  (every mark in required { not mark.is_blank() }) and every i, mark in marks {
-    not has_a_digit(mark) and every j in 0..i { marks[j] != mark }
+  (every mark in required { not looks_blank(mark) }) and every i, mark in marks {
+    not has_a_digit(mark) and every j in 0..i { not look_alike(marks[j], mark) }
   }
 }
 
@@ -54,11 +56,12 @@ pub fn check_style(style: Style) fails Problem {
 
   check_phrases(style.phrases)
   check_marks(style)
-  if not is_clear_prefix(style) { fail :ambiguous(style.prefix) }
-  if not is_clear_suffix(style) { fail :ambiguous(style.suffix) }
+  look = Look(style)
+  if not is_clear_prefix(look) { fail :ambiguous(style.prefix) }
+  if not is_clear_suffix(look) { fail :ambiguous(style.suffix) }
   for wording in every_kind {
     phrase = phrase_for(wording, style.phrases)
-    if not is_clear_phrase(phrase, style) { fail :ambiguous(phrase) }
+    if not is_clear_phrase(phrase, look) { fail :ambiguous(phrase) }
   }
 }
 
@@ -68,10 +71,12 @@ fn check_marks(style: Style) fails Problem {
 
   var marks: List<Text> = [style.decimal_mark, style.minus_sign]
   for scale in style.scales { marks.push(scale.suffix) }
-  if marks.first_where(mark => mark.is_blank()) is some(blank) { fail :ambiguous(blank) }
+  if marks.first_where(mark => looks_blank(mark)) is some(blank) { fail :ambiguous(blank) }
 
   marks.push(style.group_separator)
   for index, mark in marks {
-    if has_a_digit(mark) or marks[..index].has(mark) { fail :ambiguous(mark) }
+    if has_a_digit(mark) or marks[..index].any(earlier => look_alike(earlier, mark)) {
+      fail :ambiguous(mark)
+    }
   }
 }
