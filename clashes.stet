@@ -155,13 +155,11 @@ fn has_case(char: Char) -> Bool { unicode.is_lower(char) or unicode.is_upper(cha
 
 // Returns the letter that `text` ends with, looking past any accents or vowel signs on it.
 fn last_letter(text: Str) -> Char? {
-  (bare, _) = unicode.split_suffix_where(
-    text,
-    char => unicode.category(char) is :nonspacing_mark | :spacing_mark,
-  )
-  last = try last_char(bare)
+  last = try last_char(unicode.split_suffix_where(text, is_combining).0)
   if unicode.is_letter(last) { last } else { none }
 }
+
+fn is_combining(char: Char) -> Bool { unicode.category(char) is :nonspacing_mark | :spacing_mark }
 
 fn first_char(text: Str) -> Char? {
   var rest = text
