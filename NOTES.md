@@ -40,12 +40,12 @@
   before it. So `U{}` gives "U18" and "U -5".
 - Digits are grouped in threes.
 - A style is checked before the cuts, and all of it is checked, even phrases that they don't need.
-- ".", "," and "'" always count as marks, and any hyphen, straight dash or "−" as a minus sign,
+- ".", "," and "'" always count as marks, and any hyphen, "–" or "−" (but not "—") as a minus sign,
   whatever the style's own are. Digits of any script count as digits, and so do such characters as
   "²" and "½".
-- A style's marks, and the text beside its numbers, are judged by how they look. Invisible characters
-  don't count, and "．", "’", "㎡" and a no-break space count as ".", "'", "m2" and a space. The
-  labels keep the caller's own characters.
+- A style's marks, and the text beside its numbers, are judged by how they look. Invisible
+  characters don't count, and "．", "’", "㎡" and a no-break space count as ".", "'", "m2" and a
+  space. "，" counts as a comma and a space. The labels keep the caller's own characters.
 - A dot or a hyphen may come between a letter and a number, as in "Rs.5", but not after a Chinese,
   Japanese or Korean letter. A minus sign that isn't also a hyphen, such as "−" or "▲", may not. A
   prefix can have no minus sign anywhere.

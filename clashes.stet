@@ -130,8 +130,8 @@ fn is_digit(char: Char) -> Bool {
   unicode.category(char) is :decimal_number | :other_number
 }
 
-// The hyphens, the straight dashes and the minus sign.
-fn is_dash(char: Char) -> Bool { char is '-' | '\u{2010}'..='\u{2015}' | '\u{2212}' }
+// The hyphens, the short dashes and the minus sign. An em dash is too long to pass for a sign.
+fn is_dash(char: Char) -> Bool { char is '-' | '\u{2010}'..='\u{2013}' | '\u{2212}' }
 
 // Whether a sign also serves to join words, as every dash but the true minus sign does.
 fn is_hyphen(sign: Str) -> Bool {

@@ -38,6 +38,8 @@ pub fn as_seen(text: Str) -> Text {
     if unicode.is_default_ignorable(char) { continue }
     if char == '’' {
       seen.add("'")
+    } else if char == '，' {
+      seen.add(", ")  // It comes with its own space, as in "[5，9]".
     } else if unicode.category(char) is :currency_symbol {
       seen.push_char(char)  // The plain form of "₨" is "Rs", which is no longer a currency symbol.
     } else {

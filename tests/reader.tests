@@ -433,12 +433,10 @@ const look_alikes: List<(Text, Text)> = [
   ("-", "\u{2010}"),
   ("-", "\u{2011}"),
   ("-", "\u{2012}"),
-  ("-", "\u{2014}"),
-  ("-", "\u{2015}"),
   ("-", "\u{200e}-\u{200e}"),
   (".", "．"),
   (".", "\u{61c}.\u{61c}"),
-  (",", "，"),
+  (", ", "，"),
   (" ", "\u{a0}"),
   (" ", "\u{200f} \u{200f}"),
   ("1", "\u{ad}1\u{ad}"),

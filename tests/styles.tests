@@ -177,11 +177,11 @@ test "a mark that can't be seen is refused" {
 }
 
 test "text is refused if it looks like text that is" {
-  for prefix in ["－", "‐", "‑", "—", "．", ".\u{200e}", "1\u{200e}"] {
+  for prefix in ["－", "‐", "‑", "．", ".\u{200e}", "1\u{200e}"] {
     expect labels(Style { prefix }) fails :ambiguous(part) and part == prefix
   }
 
-  for suffix in ["’000", "，000", "\u{200e}0", "ｋ", "\u{200b}k"] {
+  for suffix in ["’000", "．5", "\u{200e}0", "ｋ", "\u{200b}k"] {
     expect labels(Style { suffix }) fails :ambiguous(part) and part == suffix
   }
 
@@ -257,6 +257,10 @@ test "phrases in real use are accepted" {
     (`€ {} - € {}`, "€ 5 - € 9"),
     (`{}kg–{}kg`, "5kg–9kg"),
     (`10-year {} to {}`, "10-year 5 to 9"),
+    (`[{}，{}]`, "[5，9]"),
+    (`{}元—{}元`, "5元—9元"),
+    (`{}——{}`, "5——9"),
+    (`{}…{}`, "5…9"),
     (`{}..{}`, "5..9"),
     (`[{}, {}]`, "[5, 9]"),
     (`{} to {} per 1,000`, "5 to 9 per 1,000"),
