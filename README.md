@@ -25,10 +25,11 @@ demo/main.stet has more, including German phrases and an empty band.
 
 ## Calling it
 `label(cuts, step, style, places)` takes Ints, and `label_decimals(cuts, step, style)` takes any
-Decimal. Convert floats with the Decimal's `from_float`.
+Decimal. Convert a float with the Decimal's `from_float`, rounding by `:ceiling` for `:starts_at` and
+by `:floor` for `:ends_at`. Rounding a cut to the nearest could move a value across it.
 
 - **`cuts`** go from low to high. A value of exactly 5 is in the band above `:starts_at(5)`, and in
-  the band below `:ends_at(5)`. For a band of just 5, give both.
+  the band below `:ends_at(5)`. For a band of just 5, give both, in that order.
 - **`step`** is the smallest step in the data, whose values are its multiples. **The labels are only
   right for those values,** so give the step that you measure in, and not the width of a band.
 - **`places`** is for Ints that count fractions. For cents it's 2. The default is 0.

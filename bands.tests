@@ -104,6 +104,18 @@ test "decimal bands have their exact first and last values, however they're word
   ]
 }
 
+test "a float that's rounded as README.md says moves no value across its cut" {
+  at = each(4.9904, 4.9906, 4.991, -4.9904, -4.9906)
+  up = Amount.from_float(at, :ceiling) else panic("it's in range")
+  down = Amount.from_float(at, :floor) else panic("it's in range")
+  starting = label_decimals<Amount>([:starts_at(up)], 0.001)
+  expect starting[0].last is some(last) and F64(last.units) / 1000.0 < at
+  expect starting[1].first is some(first) and F64(first.units) / 1000.0 >= at
+  ending = label_decimals<Amount>([:ends_at(down)], 0.001)
+  expect ending[0].last is some(last) and F64(last.units) / 1000.0 <= at
+  expect ending[1].first is some(first) and F64(first.units) / 1000.0 > at
+}
+
 test "the wording changes if that saves decimal places" {
   expect decimal_labels([:ends_at(5), :ends_at(10)], 0.01)
     == ["5 or less", "over 5 to 10", "over 10"]
