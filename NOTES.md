@@ -9,18 +9,27 @@
   for it would either mislead or overlap a neighbor's.
 - **Which styles leave a doubt?** "As a reader would understand it" has no exact test. We refuse the
   kinds that README.md lists, and trust the rest. That refuses the unit `B` for bytes or `T` for
-  teslas, until the caller gives scales without that letter.
+  teslas, until the caller gives scales without that letter. It accepts the units `m`, `K` and ` k`,
+  which a reader might take for scales, and the phrases `- {}` and `-USD {}`.
+- **May a scale serve as a metric prefix?** We say no, since "5kW" is right for 5,000W but "5km²" is
+  wrong for 5,000m², and we can't tell them apart. For "5kW", give the suffix `kW` and 3 `places`.
+  The alternative is a field on `Scale` by which the caller vouches for the join.
+- **Does "as few digits as it safely can" apply to each number?** We apply it to the precision that
+  they share. So with a step of 0.001 we write "1.375 to 2.749", though "1.375 to under 2.75" has
+  one digit fewer.
 
 ## Rules that must always hold
 1. Every value that my data can hold fits exactly one label, and that's the label of its real band.
 2. No number at all fits two labels, so I never see "5 to 10" beside "10 to 15".
-3. A shortened number is exactly what it says. It never moves a value across a boundary.
+3. A shortened number is exactly what it says. It never moves a value across a boundary, and its
+   scale never turns my unit into another.
 4. If one of my bands can hold no value I'm told which, and good boundaries are never refused.
 5. A band's first and last values are really its first and last, and a band of one value is
    labeled with just that value.
 6. All labels share one scale, and have no more decimal places than they need.
 7. My prefix, suffix and phrases never add a digit, a sign, a decimal mark or a scale to a number.
    A style that would is refused, and no style is refused without a reason that README.md gives.
+8. A negative number always reads as negative.
 
 ## Other rules that a user would notice
 - All the numbers are rounded to one precision, and each then drops its trailing zeros.

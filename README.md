@@ -25,8 +25,8 @@ demo/main.stet has more, including German phrases and an empty band.
 
 ## Calling it
 `label(cuts, step, style, places)` takes Ints, and `label_decimals(cuts, step, style)` takes any
-Decimal. Convert a float with the Decimal's `from_float`, rounding by `:ceiling` for `:starts_at` and
-by `:floor` for `:ends_at`. Rounding a cut to the nearest could move a value across it.
+Decimal. Convert a float with the Decimal's `from_float`, rounding by `:ceiling` for `:starts_at`
+and by `:floor` for `:ends_at`. Rounding a cut to the nearest could move a value across it.
 
 - **`cuts`** go from low to high. A value of exactly 5 is in the band above `:starts_at(5)`, and in
   the band below `:ends_at(5)`. For a band of just 5, give both, in that order.
@@ -76,7 +76,11 @@ A prefix, a suffix or a phrase is refused if it would:
 | Put a decimal mark before a number | prefix `.` | prefix `Rs.`, `{}..{}` |
 | Put one of the style's scales after a number | suffix `k`, unless `scales` leaves it out | suffix `kg` |
 
-Other text is taken on trust, so the suffixes `e3` and ` million` pass.
+Other text is taken on trust, so the suffixes `e3`, ` k` and ` million` pass, as do the phrases
+`- {}` and `-USD {}`.
+
+A scale isn't used if it would run into your unit. The suffix `m²` gives "5,000m²" and never "5km²".
+Start the suffix with a space to get "5k m²".
 
 ## What's proved
 These are proved of what `label` returns, for all inputs.
@@ -104,8 +108,8 @@ These are proved of what `label` returns, for all inputs.
 - It succeeds exactly when the style is accepted, the step is positive and every band can hold a
   value.
 - A style is refused exactly when one of its ten phrases has the wrong number of `{}` or repeats
-  another, a mark is blank or repeated, or clashes.stet objects to a mark, the prefix, the suffix or
-  a phrase.
+  another, a mark looks blank or like another, or clashes.stet objects to a mark, the prefix, the
+  suffix or a phrase.
 - Otherwise a failure names a bad step, or else the first cut that's out of order, or else all the
   empty bands and no others.
 - It always ends, and never panics.
@@ -117,9 +121,11 @@ for the others, of which 3 places is also tested.
 checks that your phrases mean what they should.
 
 **Only tested:**
-- That clashes.stet objects to the right things, which are digits in marks and the table above.
-  tests/styles.tests has styles that it must refuse and accept, and tests/reader.tests tries every
-  short run of some troublesome characters on each side of a number.
+- Every judgment of how text reads, which clashes.stet and look.stet make and the proofs take as
+  given. That's the table above, which marks look blank, alike or like digits, when a scale would
+  run into a unit, and when a minus sign needs a space. tests/styles.tests has styles to refuse and
+  to accept, and tests/reader.tests tries every short run of some troublesome characters, and their
+  look-alikes, on each side of a number.
 - That the finished text can be read in only one way. tests/reader.tests parses it back in four
   styles of wording and five units, and compares it with the cuts.
 - The choice among wordings that are all right, such as "5 to 9" or "5 to under 10".
