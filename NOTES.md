@@ -1,22 +1,9 @@
 # Notes
 
 ## Open questions about the spec
-- **Which values are possible?** The spec gives only "the smallest step in the data". We take the
-  data to be the whole multiples of that step, negative ones too, as far as the number type goes.
-- **May a label name a number that the data can't hold?** We say yes, since the spec asks for as few
-  digits as is safe. With a step of 0.25, a band that ends on 2.25 may be written as ending on 2.3.
-- **How is a band with no values "reported"?** The call fails and lists every such band. Any label
-  for it would either mislead or overlap a neighbor's.
-- **Which styles leave a doubt?** "As a reader would understand it" has no exact test. We refuse the
-  kinds that README.md lists, and trust the rest. That refuses the unit `B` for bytes or `T` for
-  teslas, until the caller gives scales without that letter. It accepts the units `m`, `K` and ` k`,
-  which a reader might take for scales, and the phrases `- {}` and `-USD {}`.
-- **May a scale serve as a metric prefix?** We say no, since "5kW" is right for 5,000W but "5km²" is
-  wrong for 5,000m², and we can't tell them apart. For "5kW", give the suffix `kW` and 3 `places`.
-  The alternative is a field on `Scale` by which the caller vouches for the join.
-- **Does "as few digits as it safely can" apply to each number?** We apply it to the precision that
-  they share. So with a step of 0.001 we write "1.375 to 2.749", though "1.375 to under 2.75" has
-  one digit fewer.
+- **With `scale_each_cut`, does `min_places` pad a zero that's written at a cut's scale?** We say
+  no, as with a shared scale. So with a step of 1,000 and two places, bands that start at -5,000 and
+  1,000 give "-$5k to $0". A cut at zero has no scale, and is "$0.00".
 
 ## Rules that must always hold
 1. Every value that my data can hold fits exactly one label, and that's the label of its real band.
@@ -26,12 +13,33 @@
 4. If one of my bands can hold no value I'm told which, and good boundaries are never refused.
 5. A band's first and last values are really its first and last, and a band of one value is
    labeled with just that value.
-6. All labels share one scale, and have no more decimal places than they need.
+6. Unless I set `scale_each_cut`, all labels share one scale, and have no more decimal places than
+   they need.
 7. My prefix, suffix and phrases never add a digit, a sign, a decimal mark or a scale to a number.
    A style that would is refused, and no style is refused without a reason that README.md gives.
 8. A negative number always reads as negative.
+9. With `scale_each_cut`, every number that I see is exactly one of my cuts, or a band's real first
+   or last value.
+10. With `scale_each_cut`, no range invites me to carry its second number's scale back to its first,
+    so I never see "100 to under 500k".
 
 ## Other rules that a user would notice
+
+### The owner's decisions
+- The possible values are the whole multiples of the step, negative ones too, as far as the number
+  type goes.
+- A label may name a number that the data can't hold. With a step of 0.25, a band that ends on 2.25
+  may be written as ending on 2.3. With `scale_each_cut`, that number can only be a cut.
+- A band with no values is reported by a failure, which lists every such band.
+- We refuse the kinds of style that README.md lists, and trust the rest. That refuses the unit `B`
+  for bytes or `T` for teslas, until the caller gives scales without that letter. It accepts the
+  units `m`, `K` and ` k`, and the phrases `- {}` and `-USD {}`.
+- A scale never serves as a metric prefix, since "5kW" is right for 5,000W but "5km²" is wrong for
+  5,000m². For "5kW", give the suffix `kW` and 3 `places`.
+- With a shared scale, "as few digits as it safely can" applies to the shared precision, and not to
+  each number. So with a step of 0.001 we write "1.375 to 2.749", and not "1.375 to under 2.75".
+
+### With a shared scale, which is the default
 - All the numbers are rounded to one precision, and each then drops its trailing zeros.
 - A range names both its ends, as in "5 to 9", if that takes no more decimal places. Otherwise
   neighbors share a number, as in "5 to under 10" and "10 or more".
@@ -41,9 +49,28 @@
 - The scale with the fewest digits in all wins. A tie goes to no scale, and then to the first listed.
 - A scale is passed over unless it drops a whole digit (no "2.345k"), more than half the nonzero
   numbers reach it, and none of them is below a tenth of it (no "0.01k").
-- A scale is also passed over if it would join a letter in the suffix or in any phrase. So the
-  suffix "m²" gives "5,000m²" and never "5km²", while " m²" gives "5k m²". Only letters that have
-  case join, so "5万km" is written.
+
+### With `scale_each_cut`
+- A cut takes the largest scale that it reaches, ignoring its sign, and the first listed of equal
+  ones. It keeps that scale only if it then needs at most two decimal places, and has at least two
+  digits fewer than its whole part has in full. Otherwise it's written in full, and no smaller scale
+  is tried: "1.5k" and "1.25M", but "1,250" and "1,234,000".
+- Nothing is rounded. Fractions drop their trailing zeros, down to `min_places` if there's no scale.
+- The last value below a cut and the first above it are written as the cut is, at its scale or in
+  full. If neither then shows more decimal places than the cut, the ranges name those values, as in
+  "18 to 24" and "25 to 34". Otherwise both name the cut, and its owner decides the words.
+- An open end follows its cut's owner, with those same numbers: "under 25" and "25 or more" for
+  `:starts_at(25)`, and "24 or less" and "over 24" for `:ends_at(24)`.
+- A band's only value takes a scale as if it were a cut.
+- A range borrows a scale if its first number isn't zero and shows no scale, its second shows one,
+  and the first would still be the lower with that scale on it. Its upper cut is then written in
+  full on both sides, and worded afresh. Cuts are settled from lowest to highest. So "100 to under
+  1k" stands, since 100k isn't below 1k, but "-100 to under 1k" becomes "-100 to 999".
+
+### Either way
+- A scale is left out if it would join a letter in the suffix or in any phrase. So the suffix "m²"
+  gives "5,000m²" and never "5km²", while " m²" gives "5k m²". Only letters that have case join, so
+  "5万km" is written.
 - Zero has no scale's suffix, and a minus sign comes before the prefix, as in "-$5".
 - Where a minus sign would come straight after a letter and pass for a hyphen, it gets a space
   before it. So `U{}` gives "U18" and "U -5".
