@@ -52,7 +52,7 @@ pub fn label(
   styling.check_style(style)
   (gaps, layout) = plan(cuts, step, style, places)
   List.filled_by(gaps.size + 1, band => Band {
-    label: phrasing.spell(layout.wordings[band], layout.notation, style),
+    label: phrasing.spell(layout.wordings[band], layout.notation, layout.notation, style),
     first: gaps.get(band - 1)?.first,
     last: gaps.get(band)?.last,
   })
@@ -125,7 +125,7 @@ spec fn are_the_labels(
       })
       and layout.wordings.size == labels.size
       and every band, text in labels {
-        text == label_text(layout.wordings[band], layout.notation, style)
+        text == label_text(layout.wordings[band], layout.notation, layout.notation, style)
       }
   }
 }

@@ -24,49 +24,56 @@ pub data Phrases {
 pub const placeholder = `{}`
 
 // The text of a label: the caller's phrase for its wording, with its numbers in their places.
-pub spec fn label_text(wording: Wording, notation: Notation, style: Style) -> [u8] {
+pub spec fn label_text(wording: Wording, first: Notation, second: Notation, style: Style) -> [u8] {
   phrases = style.phrases
   match wording {
     :any_value => phrases.any_value
-    :only(at) => filled(phrases.only, [at], notation, style)
-    :under(high) => filled(phrases.under, [high], notation, style)
-    :or_less(high) => filled(phrases.or_less, [high], notation, style)
-    :over(low) => filled(phrases.over, [low], notation, style)
-    :or_more(low) => filled(phrases.or_more, [low], notation, style)
-    :from_to(low, high) => filled(phrases.from_to, [low, high], notation, style)
-    :from_to_under(low, high) => filled(phrases.from_to_under, [low, high], notation, style)
-    :over_to(low, high) => filled(phrases.over_to, [low, high], notation, style)
-    :over_to_under(low, high) => filled(phrases.over_to_under, [low, high], notation, style)
+    :only(at) => filled(phrases.only, [at], first, second, style)
+    :under(high) => filled(phrases.under, [high], first, second, style)
+    :or_less(high) => filled(phrases.or_less, [high], first, second, style)
+    :over(low) => filled(phrases.over, [low], first, second, style)
+    :or_more(low) => filled(phrases.or_more, [low], first, second, style)
+    :from_to(low, high) => filled(phrases.from_to, [low, high], first, second, style)
+    :from_to_under(low, high) => filled(phrases.from_to_under, [low, high], first, second, style)
+    :over_to(low, high) => filled(phrases.over_to, [low, high], first, second, style)
+    :over_to_under(low, high) => filled(phrases.over_to_under, [low, high], first, second, style)
   }
 }
 
-spec fn filled(phrase: Str, numbers: [Int], notation: Notation, style: Style) -> [u8] {
+spec fn filled(
+  phrase: Str,
+  numbers: [Int],
+  first: Notation,
+  later: Notation,
+  style: Style,
+) -> [u8] {
   decreases numbers.size
 
   number = numbers.first() else return phrase
   at = phrase.find_bytes(`{}`) else return phrase
   phrase[..at]
     + (if number < 0 and hides_a_sign(phrase[..at], style) { " ".bytes } else { [] })
-    + numeral(number, notation, style)
-    + filled(phrase[at + 2..], numbers[1..], notation, style)
+    + numeral(number, first, style)
+    + filled(phrase[at + 2..], numbers[1..], later, later, style)
 }
 
-// Returns the label for a wording.
-pub fn spell(wording: Wording, notation: Notation, style: Style) -> Text {
+// Returns the label for a wording. Its first or only number is in the `first` notation.
+pub fn spell(wording: Wording, first: Notation, second: Notation, style: Style) -> Text {
   proved require are_usable(style.phrases)
-  claim result == label_text(wording, notation, style)
+  claim result == label_text(wording, first, second, style)
 
   numbers = wording.numbers()
   var label = "", rest = phrase_for(wording, style.phrases)
   for index, number in numbers {
-    invariant label + filled(rest, numbers[index..], notation, style)
-      == label_text(wording, notation, style)
+    invariant label
+        + filled(rest, numbers[index..], if index == 0 { first } else { second }, second, style)
+      == label_text(wording, first, second, style)
     invariant rest.count_occurrences(placeholder) == numbers.size - index
 
     (words, after) = rest.cut_text(placeholder)
     label.add(words)
     if number < 0 and hides_a_sign(words, style) { label.add(" ") }
-    label.add(write_number(number, notation, style))
+    label.add(write_number(number, if index == 0 { first } else { second }, style))
     rest = after else panic("check_phrases has counted the placeholders")
   }
 
