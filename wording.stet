@@ -3,7 +3,7 @@
 // A label may name any number in the gap between two neighboring values without moving either, so
 // that's where numbers are shortened. They're all rounded to one unit, such as 1 or 1,000.
 
-import ./cuts { Gap, are_in_order, round_down }
+import ./cuts { Gap, Side, are_in_order, round_down }
 
 pub type Wording =
   | any_value
@@ -30,7 +30,7 @@ pub fn Wording.numbers(self) -> List<Int> {
 }
 
 // How the two labels beside a cut meet.
-type Seam =
+pub type Seam =
   | apart(Int, Int)  // "to 4" and "5 to"
   | starts_at(Int)   // "to under 5" and "5 to"
   | ends_at(Int)     // "to 5" and "over 5 to"
@@ -154,42 +154,41 @@ fn word_band(gaps: [Gap], band: Int, unit: Int) -> Wording? {
   }
 
   if gaps.is_empty() { return :any_value }
-  if band == 0 { return word_lowest(gaps[0], unit) }
-  if band == gaps.size { return word_highest(gaps[band - 1], unit) }
-  word_between(gaps[band - 1], gaps[band], unit)
+  if band == 0 {
+    return word_lowest(try find_seam(gaps[0], unit), gaps[0].owner)
+  }
+
+  lower = gaps[band - 1]
+  if band == gaps.size { return word_highest(try find_seam(lower, unit), lower.owner) }
+
+  // A single value is never rounded, since no value would then fit its label.
+  if lower.first == gaps[band].last {
+    return if lower.first % unit == 0 { :only(lower.first) } else { none }
+  }
+
+  word_range(try find_seam(lower, unit), try find_seam(gaps[band], unit))
 }
 
 // Where there's a choice, an open end follows the owner of its cut, so it names the caller's
 // number.
-fn word_lowest(gap: Gap, unit: Int) -> Wording? {
-  require unit > 0
-
-  match try find_seam(gap, unit) {
-    :apart(last, first) => if gap.owner is :below { :or_less(last) } else { :under(first) }
+pub fn word_lowest(seam: Seam, owner: Side) -> Wording {
+  match seam {
+    :apart(last, first) => if owner is :below { :or_less(last) } else { :under(first) }
     :starts_at(at) => :under(at)
     :ends_at(at) => :or_less(at)
   }
 }
 
-fn word_highest(gap: Gap, unit: Int) -> Wording? {
-  require unit > 0
-
-  match try find_seam(gap, unit) {
-    :apart(last, first) => if gap.owner is :below { :over(last) } else { :or_more(first) }
+pub fn word_highest(seam: Seam, owner: Side) -> Wording {
+  match seam {
+    :apart(last, first) => if owner is :below { :over(last) } else { :or_more(first) }
     :starts_at(at) => :or_more(at)
     :ends_at(at) => :over(at)
   }
 }
 
-fn word_between(lower: Gap, upper: Gap, unit: Int) -> Wording? {
-  require unit > 0
-
-  // A single value is never rounded, since no value would then fit its label.
-  if lower.first == upper.last {
-    return if lower.first % unit == 0 { :only(lower.first) } else { none }
-  }
-
-  match (try find_seam(lower, unit), try find_seam(upper, unit)) {
+pub fn word_range(lower: Seam, upper: Seam) -> Wording {
+  match (lower, upper) {
     (:apart(_, low) | :starts_at(low), :apart(high, _) | :ends_at(high)) => :from_to(low, high)
     (:apart(_, low) | :starts_at(low), :starts_at(high)) => :from_to_under(low, high)
     (:ends_at(low), :apart(high, _) | :ends_at(high)) => :over_to(low, high)
