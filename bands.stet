@@ -11,7 +11,8 @@ import ./cuts as cutting {
 }
 import ./laws { leave_no_doubt, right_wordings_leave_no_doubt }
 import ./layout { Layout, choose_layout, has_the_best_scale, is_right_and_short }
-import ./phrases as phrasing { label_text }
+import ./own_scales { draft_labels }
+import ./phrases as phrasing { label_text, spell }
 import ./problem
 import ./style as styling { is_usable }
 
@@ -45,20 +46,31 @@ pub fn label(
       and every index, band in result { are_true_ends(band.first, band.last, index, cuts, step) }
   }
 
-  claim if succeeds {
+  claim if succeeds and not style.scale_each_cut {
     are_the_labels(result.map(band => band.label), cuts, step, style, places)
   }
 
   styling.check_style(style)
+  if style.scale_each_cut {
+    gaps = cutting.find_gaps(cuts, step)
+    drafts = draft_labels(cuts, gaps, places, style)
+    return List.filled_by(gaps.size + 1, band => {
+      draft = drafts[band]
+      band_at(band, gaps, spell(draft.wording, draft.first, draft.second, style))
+    })
+  }
+
   (gaps, layout) = plan(cuts, step, style, places)
-  List.filled_by(gaps.size + 1, band => Band {
-    label: phrasing.spell(layout.wordings[band], layout.notation, layout.notation, style),
-    first: gaps.get(band - 1)?.first,
-    last: gaps.get(band)?.last,
+  List.filled_by(gaps.size + 1, band => {
+    band_at(band, gaps, spell(layout.wordings[band], layout.notation, layout.notation, style))
   })
 }
 
-// Decides all that the labels will say, short of writing them out.
+fn band_at(index: Size, gaps: [Gap], take text: Text) -> Band<Int> {
+  Band { label: text, first: gaps.get(index - 1)?.first, last: gaps.get(index)?.last }
+}
+
+// Decides all that labels with a shared scale will say, short of writing them out.
 fn plan(cuts: [Cut<Int>], step: Int, style: Style, places: Places) -> (List<Gap>, Layout)
     fails Problem {
   claim succeeds
@@ -144,7 +156,7 @@ pub fn label_decimals<D: Decimal>(cuts: [Cut<D>], step: D, style: Style = Style 
     }
   }
 
-  claim if succeeds {
+  claim if succeeds and not style.scale_each_cut {
     are_the_labels(result.map(band => band.label), counted, step.units, style, D.places)
   }
 

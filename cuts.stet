@@ -105,7 +105,7 @@ pub fn find_gaps(cuts: [Cut<Int>], step: Int) -> List<Gap> fails Problem {
   })
 }
 
-fn position(cut: Cut<Int>) -> Int {
+pub fn position(cut: Cut<Int>) -> Int {
   match cut {
     :starts_at(at) | :ends_at(at) => at
   }

@@ -8,7 +8,7 @@ import ./style { Places, Scale, Style }
 pub data Notation { places: Places, scale: Scale? }
 
 // The digits on each side of the decimal mark.
-data Digits { whole: Text, fraction: Text }
+pub data Digits { whole: Text, fraction: Text }
 
 // The text of a number, worked out by arithmetic where the code cuts up a string.
 pub spec fn numeral(units: Int, notation: Notation, style: Style) -> [u8] {
@@ -99,7 +99,7 @@ pub fn count_digits(units: Int, notation: Notation, style: Style) -> Size {
 }
 
 // A scaled number isn't padded, since the places of $1.50k aren't cents.
-fn digits_of(units: Int, notation: Notation, style: Style) -> Digits {
+pub fn digits_of(units: Int, notation: Notation, style: Style) -> Digits {
   claim result.whole == decimal(whole_part(units, notation))
   claim result.fraction == fraction_shown(units, notation, style)
 

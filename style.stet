@@ -23,11 +23,13 @@ pub data Style {
   prefix: Text = "",       // Goes before each number, and after its sign, as in -$5.
   suffix: Text = "",       // Goes after each number, as in 5%.
   min_places: Places = 0,  // With 2, prices read "5.00 to 9.99" and not "5 to under 10".
-  // At most one is used. With none, numbers are written in full.
+  // At most one is used, unless `scale_each_cut` is set. With none, numbers are written in full.
   scales: List<Scale> = short_scales,
   decimal_mark: Text = ".",
   group_separator: Text = ",",  // Goes between groups of three digits. It may be empty.
   minus_sign: Text = "-",
+  // Writes each cut on its own scale and rounds nothing, as in "$50k to under $1M".
+  scale_each_cut: Bool = false,
 }
 
 // Whether a style has none of the faults that README.md lists. What counts as a clash with a number

@@ -269,6 +269,7 @@ test "the default style is the one in README.md" {
     decimal_mark: ".",
     group_separator: ",",
     minus_sign: "-",
+    scale_each_cut: false,
   }
 }
 

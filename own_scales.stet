@@ -1,0 +1,100 @@
+// Writes each cut on its own scale, for a style that sets `scale_each_cut`. Nothing is rounded.
+
+import ./clashes { runs_into_a_word }
+import ./cuts { Cut, Gap, position }
+import ./numerals { Notation, digits_of }
+import ./style { Places, Scale, Style }
+import ./wording { Seam, Wording, word_highest, word_lowest, word_range }
+
+// What a label says, and how its numbers are written. One that's alone has both notations.
+pub data Draft { wording: Wording, first: Notation, second: Notation }
+
+// How a cut is written in the labels on both its sides.
+data Edge { seam: Seam, notation: Notation }
+
+pub fn draft_labels(cuts: [Cut<Int>], gaps: [Gap], places: Places, style: Style) -> List<Draft> {
+  require gaps.size == cuts.size
+
+  scales = style.scales.filter(scale => not runs_into_a_word(scale, style))
+  var edges = List<Edge>()
+  for index, cut in cuts {
+    notation = own_notation(position(cut), scales, places, style)
+    edges.push(write_cut(cut, gaps[index], notation, style))
+  }
+
+  List.filled_by(gaps.size + 1, band => draft_label(band, gaps, edges, scales, places, style))
+}
+
+fn draft_label(
+  band: Int,
+  gaps: [Gap],
+  edges: [Edge],
+  scales: [Scale],
+  places: Places,
+  style: Style,
+) -> Draft {
+  require edges.size == gaps.size, 0 <= band <= gaps.size
+
+  if gaps.is_empty() { return in_one_notation(:any_value, in_full(places)) }
+  if band == 0 {
+    return in_one_notation(word_lowest(edges[0].seam, gaps[0].owner), edges[0].notation)
+  }
+
+  lower = edges[band - 1]
+  if band == gaps.size {
+    return in_one_notation(word_highest(lower.seam, gaps[band - 1].owner), lower.notation)
+  }
+
+  last = gaps[band].last
+  if gaps[band - 1].first == last {
+    return in_one_notation(:only(last), own_notation(last, scales, places, style))
+  }
+
+  upper = edges[band]
+  Draft {
+    wording: word_range(lower.seam, upper.seam),
+    first: lower.notation,
+    second: upper.notation,
+  }
+}
+
+fn in_one_notation(wording: Wording, notation: Notation) -> Draft {
+  Draft { wording, first: notation, second: notation }
+}
+
+fn in_full(places: Places) -> Notation { Notation { places, scale: none } }
+
+// A number takes the largest scale that it reaches, if that makes it much shorter, as with "1.5k"
+// and not "1.25k". No smaller scale is tried, since nobody writes "1,234k".
+fn own_notation(units: Int, scales: [Scale], places: Places, style: Style) -> Notation {
+  reached = scales.filter(scale => reaches(units, scale, places))
+  scale = reached.max_by(scale => scale.zeros) else return in_full(places)
+  scaled = Notation { places, scale }
+  short = digits_of(units, scaled, style)
+  whole = digits_of(units, in_full(places), style).whole
+  is_kept = short.fraction.size <= 2 and short.whole.size + short.fraction.size + 2 <= whole.size
+  if is_kept { scaled } else { in_full(places) }
+}
+
+fn reaches(units: Int, scale: Scale, places: Places) -> Bool {
+  // Beyond this range, one of the scale is more units than an Int can count.
+  Places.of(places + scale.zeros) is some(zeros) and i128(units).abs() >= 10.pow(zeros)
+}
+
+// The labels name the values beside a cut, unless one of those shows more places than the cut does.
+fn write_cut(cut: Cut<Int>, gap: Gap, notation: Notation, style: Style) -> Edge {
+  most = places_shown(position(cut), notation, style)
+  if places_shown(gap.last, notation, style) <= most
+      and places_shown(gap.first, notation, style) <= most {
+    return Edge { seam: :apart(gap.last, gap.first), notation }
+  }
+
+  match cut {
+    :starts_at(at) => Edge { seam: :starts_at(at), notation }
+    :ends_at(at) => Edge { seam: :ends_at(at), notation }
+  }
+}
+
+fn places_shown(units: Int, notation: Notation, style: Style) -> Size {
+  digits_of(units, notation, style).fraction.size
+}

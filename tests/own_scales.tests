@@ -1,0 +1,112 @@
+// Examples of `scale_each_cut`. Labels are given lowest first, with | between them.
+
+import bands { Band, Cut, Phrases, Places, Scale, Style }
+
+type Hundredths = Decimal(2)
+
+fn joined<T>(labeled: [Band<T>]) -> Text { labeled.map(band => band.label).join(" | ") }
+
+fn legend(cuts: [Cut<Int>], step: Int = 1, style: Style = Style {}, places: Places = 0) -> Text {
+  joined(bands.label(cuts, step, Style { ..style, scale_each_cut: true }, places))
+}
+
+fn decimal_legend(cuts: [Cut<Hundredths>], step: Hundredths, style: Style) -> Text {
+  joined(bands.label_decimals(cuts, step, Style { ..style, scale_each_cut: true }))
+}
+
+fn starting_at<T: Copy>(positions: [T]) -> List<Cut<T>> { positions.map(at => :starts_at(at)) }
+
+fn ending_at(positions: [Int]) -> List<Cut<Int>> { positions.map(at => :ends_at(at)) }
+
+// Returns how a cut is written, where it has no neighbor to think of.
+fn written(at: Int, style: Style = Style {}, places: Places = 0) -> Text {
+  legend([:starts_at(at)], 1, style, places).cut_text(" | ").0.trim_prefix("under ")
+}
+
+test "each cut takes its own scale, but only when asked" {
+  cuts = starting_at<Int>([50_000, 1_000_000, 50_000_000, 1_000_000_000])
+  dollars = Style { prefix: "$" }
+  expect legend(cuts, 1, dollars)
+    == "under $50k | $50k to under $1M | $1M to under $50M | $50M to under $1B | $1B or more"
+  expect bands.label(cuts, 1, dollars)[4].label == "$1,000,000k or more"
+}
+
+test "a cut is written in full unless its scale saves two digits and needs at most two places" {
+  expect legend(ending_at([12_570, 50_270, 1_234_000, 2_250_000]), 1, Style { prefix: "£" })
+    == "£12,570 or less | £12,571 to £50,270 | £50,271 to £1,234,000 | £1,234,001 to £2.25M | over £2.25M"
+  expect [999, 1_000, 1_250, 1_500, -1_500, 12_500, 1_250_000, 1_234_000].map(at => written(at))
+    == ["999", "1k", "1,250", "1.5k", "-1.5k", "12.5k", "1.25M", "1,234,000"]
+}
+
+test "the places that a cut is padded to aren't digits that a scale saves" {
+  expect written(125_000, Style { min_places: 2 }, places: 2) == "1,250.00"
+}
+
+test "the scales are the caller's, in any order" {
+  scales: List<Scale> = [Scale { zeros: 4, suffix: "万" }, Scale { zeros: 8, suffix: "億" }]
+  for listed in [scales, scales.reversed()] {
+    style = Style { suffix: "円", scales: listed }
+    expect legend(starting_at<Int>([3_000_000, 50_000_000, 100_000_000]), 1, style)
+      == "under 300万円 | 300万円 to under 5,000万円 | 5,000万円 to under 1億円 | 1億円 or more"
+  }
+}
+
+test "the first of equal scales wins, unless it would run into the unit or a phrase" {
+  scales: List<Scale> = [Scale { zeros: 3, suffix: "k" }, Scale { zeros: 3, suffix: "千" }]
+  expect written(5_000, Style { scales }) == "5k"
+  expect written(5_000, Style { scales, suffix: "m" }) == "5千m"
+  expect written(5_000, Style { scales, phrases: Phrases { over: `{}plus` } }) == "5千"
+}
+
+test "a scale that would run into the unit is left out before the largest is chosen" {
+  expect legend(starting_at<Int>([5_000, 1_000_000]), 1, Style { suffix: "m²" })
+    == "under 5,000m² | 5,000m² to 999,999m² | 1,000,000m² or more"
+  scales: List<Scale> = [Scale { zeros: 4, suffix: "万" }, Scale { zeros: 6, suffix: "M" }]
+  expect written(5_000_000, Style { scales, suffix: "m²" }) == "500万m²"
+}
+
+test "ranges name the values beside a cut, unless they'd show more places than it does" {
+  expect decimal_legend(starting_at<Hundredths>([1.25, 2.5, 4.75]), 0.25, Style { suffix: " h" })
+    == "under 1.25 h | 1.25 h to under 2.5 h | 2.5 h to 4.5 h | 4.75 h or more"
+  expect legend(starting_at<Int>([5_000, 10_000]), 1_000) == "under 5k | 5k to 9k | 10k or more"
+  expect legend([:ends_at(5_000), :starts_at(10_000)])
+    == "5k or less | over 5k and under 10k | 10k or more"
+}
+
+test "an open end follows the owner of its cut" {
+  expect legend(starting_at<Int>([18, 25, 35])) == "under 18 | 18 to 24 | 25 to 34 | 35 or more"
+  expect legend(ending_at([17, 24, 34])) == "17 or less | 18 to 24 | 25 to 34 | over 34"
+  expect legend(ending_at([999_999])) == "999,999 or less | over 999,999"
+  expect legend(ending_at([100]), 12) == "96 or less | over 96"
+}
+
+test "only numbers with no scale are padded" {
+  dollars = Style { prefix: "$", min_places: 2 }
+  expect decimal_legend(starting_at<Hundredths>([10, 500, 1_500, 2_000_000]), 0.01, dollars)
+    == "under $10.00 | $10.00 to $499.99 | $500.00 to under $1.5k | $1.5k to under $2M | $2M or more"
+}
+
+test "a zero at a cut's scale has neither the scale's suffix nor padding" {
+  dollars = Style { prefix: "$", min_places: 2 }
+  expect legend(starting_at<Int>([-5_000, 1_000]), 1_000, dollars)
+    == "under -$5k | -$5k to $0 | $1k or more"
+  expect written(0, dollars) == "$0.00"
+}
+
+test "a band of one value is scaled as if it were a cut" {
+  expect legend(starting_at<Int>([100, 1_000, 1_010]), 12)
+    == "under 108 | 108 to under 1k | 1,008 | 1,020 or more"
+  expect legend([:ends_at(1_999_999), :starts_at(2_000_001)])
+    == "1,999,999 or less | 2M | 2,000,001 or more"
+}
+
+test "no cuts and empty bands are as they are with a shared scale" {
+  expect legend([]) == "any value"
+  expect legend(starting_at<Int>([100, 1_000, 1_005]), 12) fails :empty_bands([2])
+}
+
+test "cuts at the ends of Int's range are labeled" {
+  expect legend([:ends_at(Int.min_value()), :starts_at(Int.max_value())], places: 18)
+    == "-9.223372036854775808 or less | -9.223372036854775807 to 9.223372036854775806 | 9.223372036854775807 or more"
+  expect written(9_000_000_000_000_000_000) == "9,000,000T"
+}
