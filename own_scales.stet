@@ -18,8 +18,14 @@ pub fn draft_labels(cuts: [Cut<Int>], gaps: [Gap], places: Places, style: Style)
   scales = style.scales.filter(scale => not runs_into_a_word(scale, style))
   var edges = List<Edge>()
   for index, cut in cuts {
-    notation = own_notation(position(cut), scales, places, style)
-    edges.push(write_cut(cut, gaps[index], notation, style))
+    gap = gaps[index]
+    edge = write_cut(cut, gap, own_notation(position(cut), scales, places, style), style)
+    ends_a_range = index > 0 and gaps[index - 1].first != gap.last
+    if ends_a_range and lends_its_scale(edge, edges[index - 1]) {
+      edges.push(write_cut(cut, gap, in_full(places), style))
+    } else {
+      edges.push(edge)
+    }
   }
 
   List.filled_by(gaps.size + 1, band => draft_label(band, gaps, edges, scales, places, style))
@@ -93,6 +99,21 @@ fn write_cut(cut: Cut<Int>, gap: Gap, notation: Notation, style: Style) -> Edge 
     :starts_at(at) => Edge { seam: :starts_at(at), notation }
     :ends_at(at) => Edge { seam: :ends_at(at), notation }
   }
+}
+
+// Whether a reader might carry the scale at the top of a range back to its first number, and so
+// take "100 to under 500k" to start at 100k.
+fn lends_its_scale(upper: Edge, lower: Edge) -> Bool {
+  low = match lower.seam {
+    :apart(_, at) | :starts_at(at) | :ends_at(at) => at
+  }
+
+  high = match upper.seam {
+    :apart(at, _) | :starts_at(at) | :ends_at(at) => at
+  }
+
+  scale = upper.notation.scale else return false
+  low != 0 and lower.notation.scale is none and high != 0 and i128(low) * 10.pow(scale.zeros) < high
 }
 
 fn places_shown(units: Int, notation: Notation, style: Style) -> Size {

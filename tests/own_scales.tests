@@ -100,6 +100,40 @@ test "a band of one value is scaled as if it were a cut" {
     == "1,999,999 or less | 2M | 2,000,001 or more"
 }
 
+test "a cut is written in full if the range below would borrow its scale" {
+  expect legend(starting_at<Int>([100, 500_000, 1_000_000]))
+    == "under 100 | 100 to 499,999 | 500,000 to under 1M | 1M or more"
+  expect legend(starting_at<Int>([100, 1_000, 500_000, 1_000_000]))
+    == "under 100 | 100 to under 1k | 1k to under 500k | 500k to under 1M | 1M or more"
+  expect legend(starting_at<Int>([-2_000_000, -1_000, 0]) + ending_at([0, 1_250_000]))
+    == "under -2M | -2M to under -1k | -1k to -1 | 0 | 1 to 1,250,000 | over 1,250,000"
+}
+
+test "a scale is only borrowed if the first number would still be the lower" {
+  expect legend(starting_at<Int>([5, 5_000])) == "under 5 | 5 to under 5k | 5k or more"
+  expect legend(starting_at<Int>([4, 5_000])) == "under 4 | 4 to 4,999 | 5,000 or more"
+  expect legend(starting_at<Int>([-100, 1_000])) == "under -100 | -100 to 999 | 1,000 or more"
+  expect legend(starting_at<Int>([-5_123, -1_000]))
+    == "under -5,123 | -5,123 to -1,001 | -1,000 or more"
+}
+
+test "it's the numbers that a range shows which count, and not its cuts" {
+  expect legend([:ends_at(4), :starts_at(5_000)]) == "4 or less | 5 to under 5k | 5k or more"
+  expect legend([:ends_at(0), :starts_at(5_000)]) == "0 or less | 1 to 4,999 | 5,000 or more"
+}
+
+test "a zero, or a band of one value, neither borrows a scale nor lends one" {
+  expect legend(starting_at<Int>([0, 5_000])) == "under 0 | 0 to under 5k | 5k or more"
+  expect legend(starting_at<Int>([-1_234_000, 1_000]), 1_000)
+    == "under -1,234,000 | -1,234,000 to 0 | 1k or more"
+  expect legend(starting_at<Int>([-1_001, -1_000])) == "under -1,001 | -1,001 | -1k or more"
+}
+
+test "a cut that loses its scale can take the next cut's with it" {
+  expect legend(starting_at<Int>([-9_123, -8_000, -7_000, 0]))
+    == "under -9,123 | -9,123 to -8,001 | -8,000 to -7,001 | -7,000 to -1 | 0 or more"
+}
+
 test "no cuts and empty bands are as they are with a shared scale" {
   expect legend([]) == "any value"
   expect legend(starting_at<Int>([100, 1_000, 1_005]), 12) fails :empty_bands([2])
