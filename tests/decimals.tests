@@ -23,9 +23,12 @@ fn check_type<D: Decimal>(cuts: [Cut<Int>], step: Int, style: Style, places: Pla
 }
 
 fn check_types(cuts: [Cut<Int>], step: Int, style: Style) {
-  check_type<Whole>(cuts, step, style, 0)
-  check_type<Mills>(cuts, step, style, 3)
-  check_type<Finest>(cuts, step, style, 18)
+  for scale_each_cut in [false, true] {
+    chosen = Style { ..style, scale_each_cut }
+    check_type<Whole>(cuts, step, chosen, 0)
+    check_type<Mills>(cuts, step, chosen, 3)
+    check_type<Finest>(cuts, step, chosen, 18)
+  }
 }
 
 test "decimals are labeled as their units are" (legend: Legend, min_places: Few) {

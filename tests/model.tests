@@ -1,9 +1,9 @@
-// Compares the labels with a plain model of the rules in NOTES.md, which choose among the many sets
-// of labels that would all be right. It's given each band's first and last values, and shares no
+// Compares the labels with plain models of the rules in NOTES.md, which choose among the many sets
+// of labels that would all be right. They're given each band's first and last values, and share no
 // other code with the package.
 
 import bands { Band, Cut, Scale, Style }
-import ./round_cuts { Few, Legend, with_no_empty_band }
+import ./round_cuts { Few, Legend, cut_at, position, with_no_empty_band }
 
 // The labels at one scale, the numbers that they name, and the unit that those were rounded to.
 data Draft { labels: List<Text>, numbers: List<Int>, digits: Int, unit: Int }
@@ -120,11 +120,103 @@ fn written(number: Int, request: Request, scale: Scale?) -> Text {
   text
 }
 
+// The rest of the model is for `scale_each_cut`, and judges each number by its text.
+fn own_scale_labels(request: Request) -> List<Text> {
+  var scales = request.cuts.map(cut => own_scale(position(cut), request))
+  for index in 1..scales.size {
+    if borrows_a_scale(request, scales, index) { scales[index] = none }
+  }
+
+  List.filled_by(request.ends.size, index => own_scale_label(request, scales, index))
+}
+
+fn own_scale(number: Int, request: Request) -> Scale? {
+  whole = number.abs() / 10.pow(request.places)
+  for scale in request.style.scales.sorted_by(scale => -scale.zeros) {  // The sort is stable.
+    if whole < 10.pow(scale.zeros) { continue }
+    text = written(number, request, scale)
+    saved = "{whole}".size - text.bytes.count(byte => byte.is_digit())
+    return if decimal_places(text) <= 2 and saved >= 2 { scale } else { none }
+  }
+
+  none
+}
+
+fn decimal_places(text: Str) -> Int {
+  (text.cut('.').1 else "").bytes.count(byte => byte.is_digit())
+}
+
+// Returns the ends of the labels below and above a cut that's written at `scale`.
+fn own_ends_at_cut(request: Request, index: Int, scale: Scale?) -> (End, End) {
+  at = position(request.cuts[index])
+  last = request.ends[index].last else panic("a band below a cut has an end")
+  first = request.ends[index + 1].first else panic("a band above a cut has a start")
+  names_values = [last, first].all(
+    value => decimal_places(written(value, request, scale))
+      <= decimal_places(written(at, request, scale))
+  )
+
+  is_owned_below = request.cuts[index] is :ends_at(_)
+  owned = End {
+    number: if not names_values { at } else if is_owned_below { last } else { first },
+    is_included: true,
+  }
+
+  excluded = End { ..owned, is_included: false }
+  if is_owned_below {
+    is_range = names_values and index < request.cuts.size - 1
+    (owned, if is_range { End { number: first, is_included: true } } else { excluded })
+  } else {
+    is_range = names_values and index > 0
+    (if is_range { End { number: last, is_included: true } } else { excluded }, owned)
+  }
+}
+
+fn borrows_a_scale(request: Request, scales: [Scale?], band: Int) -> Bool {
+  if request.ends[band].first == request.ends[band].last { return false }
+  low = own_ends_at_cut(request, band - 1, scales[band - 1]).1.number
+  high = own_ends_at_cut(request, band, scales[band]).0.number
+  low != 0
+    and not shows_a_scale(written(low, request, scales[band - 1]))
+    and shows_a_scale(written(high, request, scales[band]))
+    and i128(low) * 10.pow(scales[band]?.zeros else 0) < high
+}
+
+fn shows_a_scale(text: Str) -> Bool { text.bytes.any(byte => byte.is_letter()) }
+
+fn own_scale_label(request: Request, scales: [Scale?], index: Int) -> Text {
+  band = request.ends[index]
+  if band.first is some(only) and band.last == only {
+    return written(only, request, own_scale(only, request))
+  }
+
+  low = scales.get(index - 1).map(scale => own_ends_at_cut(request, index - 1, scale).1)
+  high = scales.get(index).map(scale => own_ends_at_cut(request, index, scale).0)
+  var label = Text(phrase(low?.is_included, high?.is_included))
+  if low is some(end) {
+    label = label.replace_first("N", written(end.number, request, scales[index - 1]))
+  }
+
+  if high is some(end) {
+    label = label.replace_first("N", written(end.number, request, scales[index]))
+  }
+
+  label
+}
+
+fn check_own_scales(unsorted: [Cut<Int>], step: Int, style: Style, places: Few) {
+  cuts = with_no_empty_band(unsorted, step)
+  labeled = bands.label(cuts, step, Style { ..style, scale_each_cut: true }, places)
+  expect labeled.map(band => band.label)
+    == own_scale_labels(Request { cuts, ends: labeled, places, style })
+}
+
 fn check_against_model(legend: Legend, style: Style, places: Few) {
   cuts = with_no_empty_band(legend.cuts(), legend.step())
   labeled = bands.label(cuts, legend.step(), style, places)
   expect labeled.map(band => band.label)
     == model_labels(Request { cuts, ends: labeled, places, style })
+  check_own_scales(cuts, legend.step(), style, places)
 }
 
 test "the labels are the model's" (legend: Legend, places: Few, min_places: Few) {
@@ -144,4 +236,27 @@ test "the scale is the model's, whichever are offered" (
   scales =
     List.filled_by(offered.size, i => Scale { zeros: offered[i], suffix: "abcdefgh"[i..i + 1] })
   check_against_model(legend, Style { scales, min_places }, places)
+}
+
+// These are at and around the points where a cut gains or loses a scale.
+const telling_cuts: List<Int> = [
+  -1_250_000, -1_001, -1_000, 0, 1, 5, 999, 1_000, 1_250, 1_500, 5_000, 1_234_000, 1_250_000,
+]
+
+test "with a scale for each cut, every three telling cuts have the model's labels" {
+  step = each(1, 12, 250, 1_000)
+  for i, low in telling_cuts {
+    for j, middle in telling_cuts[i..] {
+      for high in telling_cuts[i + j..] {
+        for sides in 0..8 {
+          cuts = [
+            cut_at(low, sides < 4),
+            cut_at(middle, sides % 4 < 2),
+            cut_at(high, sides % 2 == 0),
+          ]
+          check_own_scales(cuts, step, Style {}, 0)
+        }
+      }
+    }
+  }
 }

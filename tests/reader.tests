@@ -1,7 +1,7 @@
 // Reads the finished labels as a person would, and compares that with the caller's cuts. Nothing
 // here shares code with the package.
 
-import bands { Cut, Phrases, Places, Scale, Style }
+import bands { Band, Cut, Phrases, Places, Scale, Style }
 import ./round_cuts { Few, Legend, cut_at, in_order, position }
 
 // What a label says, in half units of the data. An end that's left out moves in by one half.
@@ -170,16 +170,39 @@ fn check_call(cuts: [Cut<Int>], step: Int, style: Style, places: Places) -> Int?
     }
   }
 
+  if style.scale_each_cut {
+    check_own_scales(readings, cuts, labeled)
+    return none
+  }
+
   // All the numbers but zero end with the same scale, or with none.
   numbers = readings.flat_map(reading => reading.numbers).filter(number => number.units != 0)
   expect Set.of(numbers.map(number => number.zeros)).size <= 1
   none
 }
 
-// Drops a cut beside an empty band until there are none, so that every input ends in labels.
+// Every number is a cut or the end of a band, and no range can be read with a borrowed scale.
+fn check_own_scales(readings: [Reading], cuts: [Cut<Int>], labeled: [Band<Int>]) {
+  real = cuts.map(cut => position(cut))
+    + labeled.filter_map(band => band.first)
+    + labeled.filter_map(band => band.last)
+  for reading in readings {
+    for number in reading.numbers { expect real.has(Int(number.units)) }
+    if reading.numbers is [low, high] and low.units != 0 and low.zeros == 0 and high.zeros > 0 {
+      expect low.units * 10.pow(high.zeros) >= high.units
+    }
+  }
+}
+
+// Drops a cut beside an empty band until there are none, so that every input ends in labels. It
+// does that with a shared scale, and again with one for each cut.
 fn check_and_mend(unsorted: [Cut<Int>], step: Int, style: Style, places: Places) {
-  var cuts = in_order(unsorted)
-  while check_call(cuts, step, style, places) is some(empty) { _ = cuts.remove(max(empty - 1, 0)) }
+  for scale_each_cut in [false, true] {
+    var cuts = in_order(unsorted)
+    while check_call(cuts, step, Style { ..style, scale_each_cut }, places) is some(empty) {
+      _ = cuts.remove(max(empty - 1, 0))
+    }
+  }
 }
 
 type Step = Int where it > 0
