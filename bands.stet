@@ -11,7 +11,7 @@ import ./cuts as cutting {
 }
 import ./laws { leave_no_doubt, right_wordings_leave_no_doubt }
 import ./layout { Layout, choose_layout, has_the_best_scale, is_right_and_short }
-import ./own_scales { draft_labels }
+import ./own_scales { Draft, are_right_and_plain, draft_labels }
 import ./phrases as phrasing { label_text, spell }
 import ./problem
 import ./style as styling { is_usable }
@@ -46,7 +46,7 @@ pub fn label(
       and every index, band in result { are_true_ends(band.first, band.last, index, cuts, step) }
   }
 
-  claim if succeeds and not style.scale_each_cut {
+  claim if succeeds {
     are_the_labels(result.map(band => band.label), cuts, step, style, places)
   }
 
@@ -54,6 +54,7 @@ pub fn label(
   if style.scale_each_cut {
     gaps = cutting.find_gaps(cuts, step)
     drafts = draft_labels(cuts, gaps, places, style)
+    proof right_wordings_leave_no_doubt(drafts.map(draft => draft.wording), gaps, cuts, step)
     return List.filled_by(gaps.size + 1, band => {
       draft = drafts[band]
       band_at(band, gaps, spell(draft.wording, draft.first, draft.second, style))
@@ -119,8 +120,43 @@ spec fn are_true_ends(first: Int?, last: Int?, index: Int, cuts: [Cut<Int>], ste
     }
 }
 
-// Whether these are the texts of wordings that leave no doubt, at the best scale and precision.
 spec fn are_the_labels(
+  labels: [Text],
+  cuts: [Cut<Int>],
+  step: Int,
+  style: Style,
+  places: Places,
+) -> Bool {
+  if style.scale_each_cut {
+    are_labels_on_own_scales(labels, cuts, step, style, places)
+  } else {
+    are_labels_on_one_scale(labels, cuts, step, style, places)
+  }
+}
+
+// Whether these are the texts of wordings that leave no doubt, name only real numbers and lend no
+// scale.
+spec fn are_labels_on_own_scales(
+  labels: [Text],
+  cuts: [Cut<Int>],
+  step: Int,
+  style: Style,
+  places: Places,
+) -> Bool {
+  any drafts: List<Draft> {
+    leave_no_doubt(drafts.map(draft => draft.wording), cuts, step)
+      and (any gaps: List<Gap> {
+        are_gaps_at(gaps, cuts, step) and are_right_and_plain(drafts, cuts, gaps, places, style)
+      })
+      and drafts.size == labels.size
+      and every band, draft in drafts {
+        labels[band] == label_text(draft.wording, draft.first, draft.second, style)
+      }
+  }
+}
+
+// Whether these are the texts of wordings that leave no doubt, at the best scale and precision.
+spec fn are_labels_on_one_scale(
   labels: [Text],
   cuts: [Cut<Int>],
   step: Int,
@@ -156,7 +192,7 @@ pub fn label_decimals<D: Decimal>(cuts: [Cut<D>], step: D, style: Style = Style 
     }
   }
 
-  claim if succeeds and not style.scale_each_cut {
+  claim if succeeds {
     are_the_labels(result.map(band => band.label), counted, step.units, style, D.places)
   }
 

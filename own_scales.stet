@@ -1,10 +1,10 @@
 // Writes each cut on its own scale, for a style that sets `scale_each_cut`. Nothing is rounded.
 
 import ./clashes { runs_into_a_word }
-import ./cuts { Cut, Gap, position }
+import ./cuts { Cut, Gap, are_in_order, is_above, position }
 import ./numerals { Notation, digits_of }
 import ./style { Places, Scale, Style }
-import ./wording { Seam, Wording, word_highest, word_lowest, word_range }
+import ./wording { Seam, Wording, are_right, is_single, word_highest, word_lowest, word_range }
 
 // What a label says, and how its numbers are written. One that's alone has both notations.
 pub data Draft { wording: Wording, first: Notation, second: Notation }
@@ -12,10 +12,109 @@ pub data Draft { wording: Wording, first: Notation, second: Notation }
 // How a cut is written in the labels on both its sides.
 data Edge { seam: Seam, notation: Notation }
 
+// Whether the labels are right, name only real numbers, and have scales that mislead nobody.
+pub spec fn are_right_and_plain(
+  drafts: [Draft],
+  cuts: [Cut<Int>],
+  gaps: [Gap],
+  places: Places,
+  style: Style,
+) -> Bool {
+  are_right(drafts.map(draft => draft.wording), gaps, 1) and every draft in drafts {
+    names_real_numbers(draft.wording, cuts, gaps)
+      and not invites_a_borrowed_scale(draft)
+      and is_allowed(draft.first, places, style)
+      and is_allowed(draft.second, places, style)
+  }
+}
+
+// Whether each number in a label is a cut, or the last value below one or the first above it.
+spec fn names_real_numbers(wording: Wording, cuts: [Cut<Int>], gaps: [Gap]) -> Bool {
+  match wording {
+    :any_value => true
+    :only(at) | :under(at) | :or_less(at) | :over(at) | :or_more(at) => is_real(at, cuts, gaps)
+    :from_to(low, high)
+      | :from_to_under(low, high)
+      | :over_to(low, high)
+      | :over_to_under(low, high) => is_real(low, cuts, gaps) and is_real(high, cuts, gaps)
+  }
+}
+
+spec fn is_real(number: Int, cuts: [Cut<Int>], gaps: [Gap]) -> Bool {
+  (any cut in cuts { cut == :starts_at(number) or cut == :ends_at(number) })
+    or any gap in gaps { number == gap.last or number == gap.first }
+}
+
+// Whether a range would still run from low to high, but from somewhere else, if a reader put its
+// second number's scale on a first that shows none.
+spec fn invites_a_borrowed_scale(draft: Draft) -> Bool {
+  match draft.wording {
+    :any_value | :only(_) | :under(_) | :or_less(_) | :over(_) | :or_more(_) => false
+    :from_to(low, high)
+      | :from_to_under(low, high)
+      | :over_to(low, high)
+      | :over_to_under(low, high) => low != 0
+        and draft.first.scale is none
+        and high != 0
+        and draft.second.scale is some(scale)
+        and low * 10.power(scale.zeros) < high
+  }
+}
+
+spec fn is_allowed(notation: Notation, places: Places, style: Style) -> Bool {
+  notation.places == places and if notation.scale is some(scale) { is_offered(scale, style) }
+}
+
+spec fn is_offered(scale: Scale, style: Style) -> Bool {
+  style.scales.has(scale) and not runs_into_a_word(scale, style)
+}
+
+// Whether an edge names the values beside its cut, or else the cut itself with its real owner.
+spec fn is_edge_at(edge: Edge, cut: Cut<Int>, gap: Gap) -> Bool {
+  match edge.seam {
+    :apart(last, first) => last == gap.last and first == gap.first
+    :starts_at(at) => cut == :starts_at(at)
+    :ends_at(at) => cut == :ends_at(at)
+  }
+}
+
+// Whether the edge at `index` is right, and lends no scale to a range below it.
+spec fn is_settled(index: Int, edges: [Edge], cuts: [Cut<Int>], gaps: [Gap]) -> Bool {
+  0 <= index < edges.size <= cuts.size == gaps.size
+    and is_edge_at(edges[index], cuts[index], gaps[index])
+    and (index == 0
+      or is_single(gaps, index)
+      or not lends_its_scale(edges[index], edges[index - 1]))
+}
+
 pub fn draft_labels(cuts: [Cut<Int>], gaps: [Gap], places: Places, style: Style) -> List<Draft> {
   require gaps.size == cuts.size
+  proved require are_in_order(gaps)
+  proved require every i, gap in gaps {
+    not is_above(gap.last, cuts[i]) and is_above(gap.first, cuts[i])
+  }
+
+  claim are_right_and_plain(result, cuts, gaps, places, style)
 
   scales = style.scales.filter(scale => not runs_into_a_word(scale, style))
+  prove every scale in scales { is_offered(scale, style) }
+  edges = settle_cuts(cuts, gaps, scales, places, style)
+  List.filled_by(gaps.size + 1, band => draft_label(band, gaps, edges, scales, places, style))
+}
+
+// The cuts go from lowest to highest, since one that loses its scale may then borrow the next's.
+fn settle_cuts(
+  cuts: [Cut<Int>],
+  gaps: [Gap],
+  scales: [Scale],
+  places: Places,
+  style: Style,
+) -> List<Edge> {
+  require gaps.size == cuts.size
+  claim result.size == cuts.size
+  claim every index in 0..result.size { is_settled(index, result, cuts, gaps) }
+  claim every edge in result { is_among(edge.notation, scales, places) }
+
   var edges = List<Edge>()
   for index, cut in cuts {
     gap = gaps[index]
@@ -28,7 +127,11 @@ pub fn draft_labels(cuts: [Cut<Int>], gaps: [Gap], places: Places, style: Style)
     }
   }
 
-  List.filled_by(gaps.size + 1, band => draft_label(band, gaps, edges, scales, places, style))
+  edges
+}
+
+spec fn is_among(notation: Notation, scales: [Scale], places: Places) -> Bool {
+  notation.places == places and if notation.scale is some(scale) { scales.has(scale) }
 }
 
 fn draft_label(
@@ -73,6 +176,8 @@ fn in_full(places: Places) -> Notation { Notation { places, scale: none } }
 // A number takes the largest scale that it reaches, if that makes it much shorter, as with "1.5k"
 // and not "1.25k". No smaller scale is tried, since nobody writes "1,234k".
 fn own_notation(units: Int, scales: [Scale], places: Places, style: Style) -> Notation {
+  claim is_among(result, scales, places)
+
   reached = scales.filter(scale => reaches(units, scale, places))
   scale = reached.max_by(scale => scale.zeros) else return in_full(places)
   scaled = Notation { places, scale }
@@ -89,6 +194,8 @@ fn reaches(units: Int, scale: Scale, places: Places) -> Bool {
 
 // The labels name the values beside a cut, unless one of those shows more places than the cut does.
 fn write_cut(cut: Cut<Int>, gap: Gap, notation: Notation, style: Style) -> Edge {
+  claim is_edge_at(result, cut, gap) and result.notation == notation
+
   most = places_shown(position(cut), notation, style)
   if places_shown(gap.last, notation, style) <= most
       and places_shown(gap.first, notation, style) <= most {
