@@ -54,6 +54,7 @@ and leave out the first band.
 | `min_places` | 0 | Decimal places that a number with no scale always shows. With 2, prices read "5.00 to 9.99" and not "5 to under 10". |
 | `scales` | k, M, B and T | The scales to choose from, such as `Scale { zeros: 4, suffix: "万" }`. For years, give `[]` and an empty `group_separator`. |
 | `decimal_mark`, `group_separator`, `minus_sign` | `.` `,` `-` | How numbers are punctuated. |
+| `scale_each_cut` | false | Writes each cut on its own scale, and rounds nothing. See "A scale for each cut". |
 
 Phrases are raw strings, as in ``Phrases { under: `less than {}` }``. Each has to mean what its
 default does, which the package can't check. To translate them, set all ten, since any may be chosen.
@@ -82,27 +83,63 @@ Other text is taken on trust, so the suffixes `e3`, ` k` and ` million` pass, as
 A scale isn't used if it would run into your unit. The suffix `m²` gives "5,000m²" and never "5km²".
 Start the suffix with a space to get "5k m²".
 
+## A scale for each cut
+By default the labels share one scale and precision, which makes them easy to compare. Set
+`scale_each_cut` if your cuts cover a wide range, or if readers should see the very numbers that you
+chose, such as tax thresholds. It works with `label_decimals` too.
+
+```stet
+// "under $50k", "$50k to under $1M", "$1M to under $1B" and "$1B or more".
+turnover = bands.label(
+  [:starts_at(50_000), :starts_at(1_000_000), :starts_at(1_000_000_000)],
+  step: 1,
+  style: Style { prefix: "$", scale_each_cut: true },
+)
+```
+
+With a shared scale, the last of those is "$1,000,000k or more".
+
+- A cut takes the largest scale that it reaches, if that saves at least two digits and needs at most
+  two decimal places. So you get "1.5k" and "1.25M", but "1,250" and "1,234,000".
+- Nothing is rounded. Ranges name their first and last values, as in "18 to 24", unless those would
+  show more decimal places than the cut. Then they name the cut, as in "50k to under 1M".
+- "100 to under 500k" could be read as starting at 100k. So there the upper cut is written in full,
+  which gives "100 to 499,999" and then "500,000 to under 1M".
+
+Each band's `first` and `last`, and every failure, are the same either way. NOTES.md has the exact
+rules.
+
 ## What's proved
-These are proved of what `label` returns, for all inputs.
+These are proved of what `label` returns, for all inputs, with `scale_each_cut` on or off unless
+they say otherwise.
 
 **The text**
 - Each label is your phrase for one wording, with its numbers in their places, lowest first. The
   only thing that may be added is a space before a minus sign.
-- Each number has its sign, your unit and marks, and the one scale that all the labels share, which
-  zero goes without. Its digits are worth exactly that number, and its fraction ends in no zero that
-  `min_places` didn't ask for.
+- Each number has its sign, your unit and marks, and its scale, which zero goes without. Its digits
+  are worth exactly that number, and its fraction ends in no zero that `min_places` didn't ask for.
 
 **What it says,** taking each phrase to mean what its English default does
 - Every possible value fits exactly one label, and that's the label of its real band. So shortening
   a number never moves a value.
 - Each label ends before the next starts, so not even a number between two values fits both.
 - A band gets the wording for a single value exactly when its first and last values are the same.
+- A band's `first` and `last` are its real first and last values.
+
+**With `scale_each_cut` off**
+- All the labels share one scale.
 - At the chosen scale, no right set of labels has fewer decimal places, unless `min_places` asks for
   more.
 - The scale is none, or one of yours that NOTES.md doesn't say to pass over. The labels that the
   package would write at any other of those have no fewer digits. A tie goes to no scale, and then
   to the first listed.
-- A band's `first` and `last` are its real first and last values.
+
+**With `scale_each_cut` on**
+- Every number is exactly one of your cuts, or a band's real first or last value.
+- No range invites a reader to borrow its second number's scale. That is, if the first number isn't
+  zero and shows no scale, it wouldn't be the lower with the second's scale put on it.
+- Each number's scale is none, or one of yours that doesn't run into your unit or a phrase. Which of
+  those it gets is only tested.
 
 **When it fails**
 - It succeeds exactly when the style is accepted, the step is positive and every band can hold a
@@ -129,7 +166,9 @@ checks that your phrases mean what they should.
 - That the finished text can be read in only one way. tests/reader.tests parses it back in four
   styles of wording and five units, and compares it with the cuts.
 - The choice among wordings that are all right, such as "5 to 9" or "5 to under 10".
-  tests/model.tests compares whole labels with a plain model of NOTES.md.
+  With `scale_each_cut`, that includes which scale a number takes, and that a cut loses its scale
+  only where a range would borrow it. tests/model.tests compares whole labels with plain models of
+  NOTES.md, and tests/own_scales.tests has examples.
 - The default phrases, scales and marks, which part of a bad style a failure names, and the messages.
 
 **Checked at run time:** nothing that these rules depend on. The code has two `panic` calls, and

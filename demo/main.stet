@@ -27,6 +27,15 @@ fn main() {
   )
 
   show(
+    "Turnover",
+    bands.label(
+      [:starts_at(50_000), :starts_at(1_000_000), :starts_at(1_000_000_000)],
+      step: 1,
+      style: Style { prefix: "$", scale_each_cut: true },
+    ),
+  )
+
+  show(
     "Temperatur",
     bands.label_decimals<Celsius>(
       [:starts_at(-2.5), :ends_at(10)],
