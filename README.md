@@ -137,7 +137,7 @@ they say otherwise.
 **With `scale_each_cut` on**
 - Every number is exactly one of your cuts, or a band's real first or last value.
 - No range invites a reader to borrow its second number's scale. That is, if the first number isn't
-  zero and shows no scale, it wouldn't be the lower with the second's scale put on it.
+  zero and shows no scale, and the second shows one, the first wouldn't be the lower with it on.
 - Each number's scale is none, or one of yours that doesn't run into your unit or a phrase. Which of
   those it gets is only tested.
 
