@@ -1,9 +1,10 @@
 # Notes
 
 ## Open questions about the spec
-- **With `scale_each_cut`, does `min_places` pad a zero that's written at a cut's scale?** We say
-  no, as with a shared scale. So with a step of 1,000 and two places, bands that start at -5,000 and
-  1,000 give "-$5k to $0". A cut at zero has no scale, and is "$0.00".
+- **With `suffix_once`, what if only the suffix kept a range's first number apart from the phrase?**
+  Rules 3 and 7 still have to hold, so we judge the range as it's now written. `{},{}` with the
+  suffix `%` is refused, since "5%,9%" would become "5,9%". `{}to{}` with the suffix ` kg` gets no
+  scale, since it would give "5kto9k kg". The other choice is to keep both suffixes in such a phrase.
 
 ## Rules that must always hold
 1. Every value that my data can hold fits exactly one label, and that's the label of its real band.
@@ -22,6 +23,9 @@
    or last value.
 10. With `scale_each_cut`, no range invites me to carry its second number's scale back to its first,
     so I never see "100 to under 500k".
+11. Every label that names a number shows my suffix, straight after its last number.
+12. Unless I set `suffix_once`, every number has my suffix. With no suffix, setting it changes no
+    answer.
 
 ## Other rules that a user would notice
 
@@ -38,6 +42,9 @@
   5,000m². For "5kW", give the suffix `kW` and 3 `places`.
 - With a shared scale, "as few digits as it safely can" applies to the shared precision, and not to
   each number. So with a step of 0.001 we write "1.375 to 2.749", and not "1.375 to under 2.75".
+- With `scale_each_cut`, `min_places` doesn't pad a zero that's written at a cut's scale, as in
+  "-$5k to $0". A cut at zero has no scale, and is "$0.00".
+- The rule against a borrowed scale applies to negative numbers too.
 
 ### With a shared scale, which is the default
 - All the numbers are rounded to one precision, and each then drops its trailing zeros.
@@ -67,7 +74,13 @@
   full on both sides, and worded afresh. Cuts are settled from lowest to highest. So "100 to under
   1k" stands, since 100k isn't below 1k, but "-100 to under 1k" becomes "-100 to 999".
 
-### Either way
+### With `suffix_once`
+- The first number of each of the four kinds of range loses the whole suffix, with any space that it
+  starts with. It keeps its sign, its prefix, its places and its scale.
+- The words between a range's numbers are judged as if there were no suffix. That can also let a
+  style through: `{}-{}` with the suffix `.-` gives "5-9.-", and is refused without the option.
+
+### With any options
 - A scale is left out if it would join a letter in the suffix or in any phrase. So the suffix "m²"
   gives "5,000m²" and never "5km²", while " m²" gives "5k m²". Only letters that have case join, so
   "5万km" is written.
