@@ -10,7 +10,7 @@ pub data Notation { places: Places, scale: Scale? }
 // The digits on each side of the decimal mark.
 pub data Digits { whole: Text, fraction: Text }
 
-// The text of a number, worked out by arithmetic where the code cuts up a string.
+// The text of a number up to its suffix, worked out by arithmetic where the code cuts up a string.
 pub spec fn numeral(units: Int, notation: Notation, style: Style) -> [u8] {
   fraction = fraction_shown(units, notation, style)
   (if units < 0 { style.minus_sign.bytes } else { [] })
@@ -18,7 +18,6 @@ pub spec fn numeral(units: Int, notation: Notation, style: Style) -> [u8] {
     + decimal_with_commas(whole_part(units, notation)).replace(",", style.group_separator)
     + (if fraction.size > 0 { style.decimal_mark + fraction } else { [] })
     + (if notation.scale is some(scale) and units != 0 { scale.suffix.bytes } else { [] })
-    + style.suffix
 }
 
 pub spec fn digit_count(units: Int, notation: Notation, style: Style) -> Int {
@@ -79,6 +78,7 @@ pub proof fn numerals_are_exact(units: Int, notation: Notation, style: Style) {
   power_of_sum(10, needed.size, fraction.size - needed.size)
 }
 
+// Returns a number with its sign, its prefix and its scale. The label adds the suffix.
 pub fn write_number(units: Int, notation: Notation, style: Style) -> Text {
   claim result == numeral(units, notation, style)
 
@@ -87,7 +87,7 @@ pub fn write_number(units: Int, notation: Notation, style: Style) -> Text {
   text.add(digits.whole.with_commas().replace(",", style.group_separator))
   if not digits.fraction.is_empty() { text.add(style.decimal_mark + digits.fraction) }
   if notation.scale is some(scale) and units != 0 { text.add(scale.suffix) }
-  text + style.suffix
+  text
 }
 
 // Returns how many digits `write_number` would write.

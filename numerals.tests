@@ -14,15 +14,15 @@ test "min_places pads a number, and never cuts one" {
 }
 
 test "the marks are the caller's" {
-  style = Style { decimal_mark: ",", group_separator: ".", minus_sign: "−", suffix: " €" }
-  expect write_number(-123_450, in_full(2), style) == "−1.234,5 €"
+  style = Style { decimal_mark: ",", group_separator: ".", minus_sign: "−" }
+  expect write_number(-123_450, in_full(2), style) == "−1.234,5"
   expect write_number(-1_990, in_full(0), Style { prefix: "$", group_separator: "" }) == "-$1990"
 }
 
 test "a scale moves the decimal mark, and isn't written after zero" {
   thousands = Notation { places: 2, scale: Scale { zeros: 3, suffix: "k" } }
-  style = Style { prefix: "$", suffix: " a year", min_places: 2 }
-  expect write_number(-150_000, thousands, style) == "-$1.5k a year"
-  expect write_number(0, thousands, style) == "$0 a year"
+  style = Style { prefix: "$", min_places: 2 }
+  expect write_number(-150_000, thousands, style) == "-$1.5k"
+  expect write_number(0, thousands, style) == "$0"
   expect count_digits(-150_000, thousands, style) == 2
 }

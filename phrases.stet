@@ -3,7 +3,7 @@
 import ./clashes { hides_a_sign }
 import ./numerals { Notation, numeral, write_number }
 import ./problem { Problem }
-import ./style { Style }
+import ./style { Style, first_suffix }
 import ./wording { Wording }
 
 // Each `{}` stands for a number, and the lower one comes first. Write these as raw strings, in
@@ -54,6 +54,7 @@ spec fn filled(
   phrase[..at]
     + (if number < 0 and hides_a_sign(phrase[..at], style) { " ".bytes } else { [] })
     + numeral(number, first, style)
+    + (if style.suffix_once and numbers.size > 1 { [] } else { style.suffix.bytes })
     + filled(phrase[at + 2..], numbers[1..], later, later, style)
 }
 
@@ -74,6 +75,7 @@ pub fn spell(wording: Wording, first: Notation, second: Notation, style: Style) 
     label.add(words)
     if number < 0 and hides_a_sign(words, style) { label.add(" ") }
     label.add(write_number(number, if index == 0 { first } else { second }, style))
+    label.add(if index == numbers.size - 1 { style.suffix } else { first_suffix(style) })
     rest = after else panic("check_phrases has counted the placeholders")
   }
 

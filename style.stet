@@ -30,6 +30,13 @@ pub data Style {
   minus_sign: Text = "-",
   // Writes each cut on its own scale and rounds nothing, as in "$50k to under $1M".
   scale_each_cut: Bool = false,
+  // Leaves the suffix off the first number of a range, as in "2 to 3 nights".
+  suffix_once: Bool = false,
+}
+
+// Returns what follows the first number of a range. A label's last number always has the suffix.
+pub fn first_suffix(style: Style) -> Str {
+  if style.suffix_once { "" } else { style.suffix }
 }
 
 // Whether a style has none of the faults that README.md lists. What counts as a clash with a number

@@ -293,6 +293,7 @@ test "the default style is the one in README.md" {
     group_separator: ",",
     minus_sign: "-",
     scale_each_cut: false,
+    suffix_once: false,
   }
 }
 

@@ -1,0 +1,78 @@
+// Examples of `suffix_once`. Labels are given lowest first, with | between them.
+
+import bands { Band, Cut, Phrases, Style }
+
+type Tenths = Decimal(1)
+type Hundredths = Decimal(2)
+
+fn joined<T>(labeled: [Band<T>]) -> Text { labeled.map(band => band.label).join(" | ") }
+
+fn legend(cuts: [Cut<Int>], style: Style, step: Int = 1) -> Text {
+  joined(bands.label(cuts, step, Style { ..style, suffix_once: true }))
+}
+
+fn decimal_legend<D: Decimal>(cuts: [Cut<D>], style: Style, step: D) -> Text {
+  joined(bands.label_decimals(cuts, step, Style { ..style, suffix_once: true }))
+}
+
+fn starting_at(positions: [Int]) -> List<Cut<Int>> { positions.map(at => :starts_at(at)) }
+
+test "a range has its suffix once, but only when asked" {
+  cuts = starting_at([2, 4, 8])
+  nights = Style { suffix: " nights" }
+  expect legend(cuts, nights) == "under 2 nights | 2 to 3 nights | 4 to 7 nights | 8 nights or more"
+  expect bands.label(cuts, 1, nights)[1].label == "2 nights to 3 nights"
+  expect legend([], nights) == "any value"
+}
+
+test "a range that starts over a number has its suffix once" {
+  cuts: List<Cut<Tenths>> = [:ends_at(2), :ends_at(5), :ends_at(20)]
+  expect decimal_legend<Tenths>(cuts, Style { suffix: " kg" }, 0.1)
+    == "2 kg or less | over 2 to 5 kg | over 5 to 20 kg | over 20 kg"
+}
+
+test "the first number keeps its prefix and its scale" {
+  expect legend(starting_at([15_000, 25_000, 50_000]), Style { prefix: "$", suffix: " a year" })
+    == "under $15k a year | $15k to under $25k a year | $25k to under $50k a year | $50k a year or more"
+}
+
+test "the first number keeps its sign, and a band of one value keeps its suffix" {
+  cuts: List<Cut<Tenths>> = [:starts_at(-5), :starts_at(0), :ends_at(0), :starts_at(5)]
+  expect decimal_legend<Tenths>(cuts, Style { suffix: "%" }, 0.1)
+    == "under -5% | -5 to under 0% | 0% | over 0 and under 5% | 5% or more"
+}
+
+test "the first number keeps a scale of its own" {
+  people = Style { suffix: " people", scale_each_cut: true }
+  expect legend(starting_at([100, 1_000, 500_000, 2_000_000]), people)
+    == "under 100 people | 100 to under 1k people | 1k to under 500k people | 500k to under 2M people | 2M people or more"
+}
+
+test "the first number keeps its places, in the caller's phrases" {
+  euros = Style {
+    phrases: Phrases { under: `unter {}`, from_to: `{} bis {}`, or_more: `mindestens {}` },
+    suffix: " €",
+    min_places: 2,
+    decimal_mark: ",",
+    group_separator: ".",
+  }
+
+  expect decimal_legend<Hundredths>([:starts_at(10), :starts_at(25), :starts_at(50)], euros, 0.01)
+    == "unter 10,00 € | 10,00 bis 24,99 € | 25,00 bis 49,99 € | mindestens 50,00 €"
+}
+
+test "the space that a suffix starts with goes too" {
+  style = Style { suffix: " km", phrases: Phrases { from_to: `{}–{}` } }
+  expect legend(starting_at([5, 10, 20]), style) == "under 5 km | 5–9 km | 10–19 km | 20 km or more"
+}
+
+test "a scale that would run into the suffix is left off both numbers" {
+  style = Style { suffix: "m²", scale_each_cut: each(false, true) }
+  expect legend(starting_at([5_000, 1_000_000]), style)
+    == "under 5,000m² | 5,000 to 999,999m² | 1,000,000m² or more"
+}
+
+test "a phrase keeps its words, even where they're the same as the suffix" {
+  style = Style { suffix: " m", phrases: Phrases { from_to: `{} m up to {} deep` } }
+  expect legend(starting_at([5, 10]), style) == "under 5 m | 5 m up to 9 m deep | 10 m or more"
+}
