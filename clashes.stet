@@ -5,7 +5,7 @@
 import unicode
 import ./look { Look, as_seen }
 import ./phrases { every_kind, phrase_for, placeholder }
-import ./style { Scale, Style }
+import ./style { Scale, Style, first_suffix }
 
 pub fn is_clear_prefix(look: Look) -> Bool {
   is_clear_before(look.prefix, look)
@@ -29,10 +29,10 @@ pub fn is_clear_phrase(phrase: Str, look: Look) -> Bool {
 // Whether a scale would join the letters after it in some label, as in "5km²" for 5,000m².
 pub fn runs_into_a_word(scale: Scale, style: Style) -> Bool {
   for wording in every_kind {
+    count = wording.numbers().size
     for index, words in phrase_for(wording, style.phrases).split_text(placeholder) {
-      if index > 0 and make_one_word(as_seen(scale.suffix), as_seen(style.suffix + words)) {
-        return true
-      }
+      suffix = if index < count { first_suffix(style) } else { style.suffix }
+      if index > 0 and make_one_word(as_seen(scale.suffix), as_seen(suffix + words)) { return true }
     }
   }
 
@@ -45,7 +45,7 @@ pub fn hides_a_sign(words: Str, style: Style) -> Bool {
 }
 
 fn is_clear_between(words: Str, look: Look) -> Bool {
-  between = look.suffix + words + look.prefix
+  between = look.first_suffix + words + look.prefix
   not words.is_blank()
     and (not ends_with_a_sign(words, look) or is_range_dash(words, look))
     and is_clear_before(between, look)
@@ -55,8 +55,8 @@ fn is_clear_between(words: Str, look: Look) -> Bool {
 // A dash that touches both numbers, as in "5-9", isn't read as a sign.
 fn is_range_dash(words: Str, look: Look) -> Bool {
   split_at_sign(words, look) is some(("", _))
-    and can_precede_a_dash(look.suffix, look)
-    and look.scales.all(scale => can_precede_a_dash(scale + look.suffix, look))
+    and can_precede_a_dash(look.first_suffix, look)
+    and look.scales.all(scale => can_precede_a_dash(scale + look.first_suffix, look))
 }
 
 fn can_precede_a_dash(unit: Str, look: Look) -> Bool {

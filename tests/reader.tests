@@ -60,7 +60,8 @@ fn match_phrase(label: Str, phrase: Str, style: Style, places: Int) -> List<Numb
         places,
       )
       numbers.push(Number { ..number, units: sign * number.units })
-      rest = try after.strip_prefix(style.suffix)
+      goes_without = style.suffix_once and index < phrase.count(`{}`)
+      rest = if goes_without { after } else { try after.strip_prefix(style.suffix) }
     }
 
     rest = try rest.strip_prefix(words)
@@ -304,12 +305,10 @@ test "labels in other languages and units read back as their bands" (
   places: Few,
   min_places: Few,
 ) {
-  check_and_mend(
-    legend.cuts(),
-    legend.step(),
-    Style { ..style_for(locale, unit), min_places },
-    places,
-  )
+  for suffix_once in [false, true] {
+    style = Style { ..style_for(locale, unit), min_places, suffix_once }
+    check_and_mend(legend.cuts(), legend.step(), style, places)
+  }
 }
 
 // Finds the numbers in a label at a glance, knowing the marks and scales but none of the words or
@@ -350,14 +349,19 @@ fn style_with(text: Str, slot: Slot, style: Style) -> Style {
   }
 }
 
+// Each slot is tried in both. The second has a suffix that its ranges can't rely on to keep their
+// first number apart from their words.
+const base_styles: List<Style> = [Style {}, Style { suffix: "%", suffix_once: true }]
+
 const pieces: List<Text> = ["", "1", "000", ",", ".", " ", "-", "$", "k ", "kg", "于"]
 
 test "whatever text a style puts beside a number, it's refused or the number reads the same" {
   slot = each(Slot.all)
+  base = each(base_styles)
   var misread = List<Text>()
   for start in pieces.flat_map(first => pieces.map(second => first + second)) {
     for end in pieces {
-      style = style_with(start + end, slot, Style {})
+      style = style_with(start + end, slot, base)
       labeled = bands.label([:starts_at(5), :starts_at(900)], 1, style) catch :ambiguous(_) {
         continue
       }
@@ -380,9 +384,10 @@ test "whatever text a style puts beside a number, it's refused or the number rea
 
 test "whatever words a phrase has, it's refused or its negative numbers read as negative" {
   slot = each(Slot.opening, Slot.middle, Slot.closing)
+  base = each(base_styles)
   var misread = List<Text>()
   for words in pieces.flat_map(first => pieces.map(second => first + second)) {
-    style = style_with(words, slot, Style {})
+    style = style_with(words, slot, base)
     labeled = bands.label([:starts_at(-899), :starts_at(-4)], 1, style) catch :ambiguous(_) {
       continue
     }
@@ -417,9 +422,11 @@ test "no phrase can write a positive number as the package writes a negative one
 }
 
 test "whatever a scale ends with, it's refused or a range's dash isn't read as a sign" {
+  base = each(base_styles)
   var misread = List<Text>()
   for end in [" ", "-", " -", "k"] {
-    style = style_with("-", :middle, Style { scales: [Scale { zeros: 3, suffix: "k" + end }] })
+    style =
+      style_with("-", :middle, Style { ..base, scales: [Scale { zeros: 3, suffix: "k" + end }] })
     labeled = bands.label(
       [:starts_at(5_000), :starts_at(9_000)],
       1_000,
@@ -437,7 +444,13 @@ test "whatever a scale ends with, it's refused or a range's dash isn't read as a
 }
 
 test "whatever follows a scale in a style, it's refused or the number isn't read as scaled" {
-  plain = style_for(each(Locale.all), :plain)
+  base = each(base_styles)
+  plain = Style {
+    ..style_for(each(Locale.all), :plain),
+    suffix: base.suffix,
+    suffix_once: base.suffix_once,
+  }
+
   slot = each(Slot.suffix, Slot.middle, Slot.closing)
   for scale in plain.scales {
     for tail in pieces {

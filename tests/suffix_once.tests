@@ -76,3 +76,59 @@ test "a phrase keeps its words, even where they're the same as the suffix" {
   style = Style { suffix: " m", phrases: Phrases { from_to: `{} m up to {} deep` } }
   expect legend(starting_at([5, 10]), style) == "under 5 m | 5 m up to 9 m deep | 10 m or more"
 }
+
+fn with_range(from_to: Str, suffix: Str) -> Style { Style { phrases: Phrases { from_to }, suffix } }
+
+test "a range is refused if only the suffix kept its words from changing the first number" {
+  cuts = starting_at([5, 10])
+  phrase = each(`{},{}`, `{}.{}`, `{}0 to {}`, `{},000 to {}`, `{}k to {}`, `{}ｋ to {}`)
+  style = with_range(phrase, " m")
+  expect bands.label(cuts, 1, style)[1].label.starts_with("5 m")
+  expect legend(cuts, style) fails :ambiguous(part) and part == phrase
+}
+
+test "each of the four ranges is checked, whether or not the cuts need it" {
+  bad = `{},{}`
+  phrases = each(
+    Phrases { from_to: bad },
+    Phrases { from_to_under: bad },
+    Phrases { over_to: bad },
+    Phrases { over_to_under: bad },
+  )
+  expect legend([], Style { phrases, suffix: "%" }) fails :ambiguous(part) and part == bad
+}
+
+test "a range is accepted if only the first number's suffix was in the way" {
+  cuts = starting_at([5, 10])
+  francs = with_range(`{}-{}`, ".-")
+  expect bands.label(cuts, 1, francs) fails :ambiguous(`{}-{}`)
+  expect legend(cuts, francs) == "under 5.- | 5-9.- | 10.- or more"
+}
+
+test "the last number is still checked with its suffix" {
+  expect legend([], Style { suffix: "k" }) fails :ambiguous("k")
+  expect legend([], with_range(`{} to {}000`, ",")) fails :ambiguous(`{} to {}000`)
+  expect legend(starting_at([5, 10]), with_range(`{} to {} 2024`, "%"))
+    == "under 5% | 5 to 9% 2024 | 10% or more"
+}
+
+test "a scale is left out if it would run into the words after a first number" {
+  cuts = starting_at([5_000, 10_000])
+  base = Style { suffix: " up", scale_each_cut: each(false, true) }
+  for phrases in [
+    Phrases { from_to: `{}m to {}` },
+    Phrases { from_to_under: `{}m to {}` },
+    Phrases { over_to: `{}m to {}` },
+    Phrases { over_to_under: `{}m to {}` },
+  ] {
+    style = Style { ..base, phrases }
+    expect bands.label(cuts, 1_000, style)[0].label == "under 5k up"
+    expect legend(cuts, style, 1_000).starts_with("under 5,000 up | 5,000")
+  }
+}
+
+test "a scale is kept where the suffix still stands between it and the words" {
+  phrases = Phrases { from_to: `{} to {}ish`, or_more: `{}plus` }
+  style = Style { phrases, suffix: "%", scale_each_cut: each(false, true) }
+  expect legend(starting_at([5_000, 10_000]), style, 1_000) == "under 5k% | 5k to 9k%ish | 10k%plus"
+}
