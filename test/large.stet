@@ -9,8 +9,12 @@ fn main() -> u8 {
     List.filled_by(cut_count, index => :starts_at(index * 1_000_000_000_000))
   cuts.push(:starts_at(cut_count * 1_000_000_000_000 + 5))
 
-  for (scale_each_cut, second) in [(false, "0 to 999,999,999,999"), (true, "0 to under 1T")] {
-    legend = bands.label(cuts, step: 1, style: Style { scale_each_cut })
+  for (style, second) in [
+    (Style {}, "0 to 999,999,999,999"),
+    (Style { scale_each_cut: true }, "0 to under 1T"),
+    (Style { suffix: " km", suffix_once: true }, "0 to 999,999,999,999 km"),
+  ] {
+    legend = bands.label(cuts, 1, style)
     if legend.size != cut_count + 2 or legend[1].label != second {
       Log.line("got {legend.size} bands, and the second is {legend[1].label}")
       return 1

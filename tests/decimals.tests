@@ -32,8 +32,10 @@ fn check_types(cuts: [Cut<Int>], step: Int, style: Style) {
 }
 
 test "decimals are labeled as their units are" (legend: Legend, min_places: Few) {
-  style = Style { prefix: "$", min_places }
-  check_types(with_no_empty_band(legend.cuts(), legend.step()), legend.step(), style)
+  cuts = with_no_empty_band(legend.cuts(), legend.step())
+  dollars = Style { prefix: "$", min_places }
+  check_types(cuts, legend.step(), dollars)
+  check_types(cuts, legend.step(), Style { ..dollars, suffix: " a year", suffix_once: true })
 }
 
 test "decimals are refused as their units are" (cuts: List<Cut<Int>>, step: Int, suffix: Text) {

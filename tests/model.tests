@@ -83,6 +83,7 @@ fn draft_in_units(request: Request, scale: Scale?, unit: Int) -> Draft? {
       label = "N"
     }
 
+    label = with_suffixes(label, request.style)
     for number in numbers {
       label = label.replace_first("N", written(number, request, scale))
     }
@@ -105,6 +106,13 @@ table phrase(includes_low: Bool?, includes_high: Bool?) -> Str {
   true  | false => "N to under N"
   false | true  => "over N to N"
   false | false => "over N and under N"
+}
+
+// Puts the suffix after each N of a phrase, or with `suffix_once` after just the last.
+fn with_suffixes(words: Str, style: Style) -> Text {
+  if not style.suffix_once { return words.replace("N", "N" + style.suffix) }
+  (before, after) = words.cut_last('N')
+  before + "N" + style.suffix + (after else return words)
 }
 
 fn written(number: Int, request: Request, scale: Scale?) -> Text {
@@ -187,12 +195,12 @@ fn shows_a_scale(text: Str) -> Bool { text.bytes.any(byte => byte.is_letter()) }
 fn own_scale_label(request: Request, scales: [Scale?], index: Int) -> Text {
   band = request.ends[index]
   if band.first is some(only) and band.last == only {
-    return written(only, request, own_scale(only, request))
+    return written(only, request, own_scale(only, request)) + request.style.suffix
   }
 
   low = scales.get(index - 1).map(scale => own_ends_at_cut(request, index - 1, scale).1)
   high = scales.get(index).map(scale => own_ends_at_cut(request, index, scale).0)
-  var label = Text(phrase(low?.is_included, high?.is_included))
+  var label = with_suffixes(phrase(low?.is_included, high?.is_included), request.style)
   if low is some(end) {
     label = label.replace_first("N", written(end.number, request, scales[index - 1]))
   }
@@ -221,6 +229,12 @@ fn check_against_model(legend: Legend, style: Style, places: Few) {
 
 test "the labels are the model's" (legend: Legend, places: Few, min_places: Few) {
   check_against_model(legend, Style { min_places }, places)
+}
+
+test "the suffixes are where the model puts them" (legend: Legend, places: Few, min_places: Few) {
+  for suffix_once in [false, true] {
+    check_against_model(legend, Style { suffix: " kg", suffix_once, min_places }, places)
+  }
 }
 
 type ScaleZeros = Int where 0 <= it <= 12

@@ -1,6 +1,8 @@
-// Examples of `suffix_once`. Labels are given lowest first, with | between them.
+// Examples of `suffix_once`, and what it leaves alone. Labels are given lowest first, with |
+// between them.
 
 import bands { Band, Cut, Phrases, Style }
+import ./round_cuts { Few, Legend, with_no_empty_band }
 
 type Tenths = Decimal(1)
 type Hundredths = Decimal(2)
@@ -131,4 +133,26 @@ test "a scale is kept where the suffix still stands between it and the words" {
   phrases = Phrases { from_to: `{} to {}ish`, or_more: `{}plus` }
   style = Style { phrases, suffix: "%", scale_each_cut: each(false, true) }
   expect legend(starting_at([5_000, 10_000]), style, 1_000) == "under 5k% | 5k to 9k%ish | 10k%plus"
+}
+
+fn expect_no_change(cuts: [Cut<Int>], step: Int, style: Style, places: Few) {
+  (off, on) = (Style { ..style, suffix_once: false }, Style { ..style, suffix_once: true })
+  expected = bands.label(cuts, step, off, places) catch problem {
+    expect bands.label(cuts, step, on, places) fails same and same == problem
+    return
+  }
+
+  expect bands.label(cuts, step, on, places) == expected
+}
+
+test "with no suffix, the option changes no answer" (drawn: Legend, style: Style, places: Few) {
+  cuts = with_no_empty_band(drawn.cuts(), drawn.step())
+  expect_no_change(cuts, drawn.step(), Style { ..style, suffix: "" }, places)
+
+  // A style that's drawn is nearly always refused, and these mostly aren't.
+  for from_to in [`{} to {}`, `{}-{}`, `{}to{}`, `{},{}`] {
+    plain = Style { ..with_range(from_to, ""), scale_each_cut: style.scale_each_cut }
+    expect_no_change(cuts, drawn.step(), plain, places)
+    expect_no_change(drawn.cuts(), drawn.step(), plain, places)
+  }
 }
