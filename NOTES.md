@@ -4,7 +4,8 @@
 - **With `suffix_once`, what if only the suffix kept a range's first number apart from the phrase?**
   Rules 3 and 7 still have to hold, so we judge the range as it's now written. `{},{}` with the
   suffix `%` is refused, since "5%,9%" would become "5,9%". `{}to{}` with the suffix ` kg` gets no
-  scale, since it would give "5kto9k kg". The other choice is to keep both suffixes in such a phrase.
+  scale, since it would give "5kto9k kg". The other choice is to keep both suffixes in such a
+  phrase.
 
 ## Rules that must always hold
 1. Every value that my data can hold fits exactly one label, and that's the label of its real band.

@@ -55,6 +55,7 @@ and leave out the first band.
 | `scales` | k, M, B and T | The scales to choose from, such as `Scale { zeros: 4, suffix: "万" }`. For years, give `[]` and an empty `group_separator`. |
 | `decimal_mark`, `group_separator`, `minus_sign` | `.` `,` `-` | How numbers are punctuated. |
 | `scale_each_cut` | false | Writes each cut on its own scale, and rounds nothing. See "A scale for each cut". |
+| `suffix_once` | false | Leaves the suffix off the first number of a range. See "A range's unit, once". |
 
 Phrases are raw strings, as in ``Phrases { under: `less than {}` }``. Each has to mean what its
 default does, which the package can't check. To translate them, set all ten, since any may be chosen.
@@ -109,15 +110,41 @@ With a shared scale, the last of those is "$1,000,000k or more".
 Each band's `first` and `last`, and every failure, are the same either way. NOTES.md has the exact
 rules.
 
+## A range's unit, once
+By default every number has the suffix, as in "2 nights to 3 nights". Set `suffix_once` to leave it
+off the first number of a range. It works with your own phrases, `label_decimals` and
+`scale_each_cut`.
+
+```stet
+// "under 2 nights", "2 to 3 nights", "4 to 7 nights" and "8 nights or more".
+stays = bands.label(
+  [:starts_at(2), :starts_at(4), :starts_at(8)],
+  step: 1,
+  style: Style { suffix: " nights", suffix_once: true },
+)
+```
+
+- The whole suffix goes, with any space that it starts with. The first number keeps its sign, its
+  prefix, its places and its scale, as in "$15k to under $25k a year".
+- Open ends and bands of one value keep their suffix.
+- The first number now touches your phrase's words, so those are checked as if there were no suffix.
+  `{},{}` is refused, since "5%,9%" would become "5,9%". And `{}to{}` gets no scale, since that
+  would give "5kto9k kg".
+
 ## What's proved
-These are proved of what `label` returns, for all inputs, with `scale_each_cut` on or off unless
-they say otherwise.
+These are proved of what `label` returns, for all inputs, with `scale_each_cut` and `suffix_once` on
+or off unless they say otherwise.
 
 **The text**
 - Each label is your phrase for one wording, with its numbers in their places, lowest first. The
   only thing that may be added is a space before a minus sign.
-- Each number has its sign, your unit and marks, and its scale, which zero goes without. Its digits
-  are worth exactly that number, and its fraction ends in no zero that `min_places` didn't ask for.
+- Each number has its sign, your prefix and marks, and its scale, which zero goes without. Its
+  digits are worth exactly that number, and its fraction ends in no zero that `min_places` didn't
+  ask for.
+- Every label that names a number has your suffix straight after its last number.
+- A range's first number has your whole suffix if `suffix_once` is off, and none of it if it's on.
+  Given the same wording, numbers and scales, the option changes nothing else in a label, and so
+  nothing at all if there's no suffix.
 
 **What it says,** taking each phrase to mean what its English default does
 - Every possible value fits exactly one label, and that's the label of its real band. So shortening
@@ -169,6 +196,9 @@ checks that your phrases mean what they should.
   With `scale_each_cut`, that includes which scale a number takes, and that a cut loses its scale
   only where a range would borrow it. tests/model.tests compares whole labels with plain models of
   NOTES.md, and tests/own_scales.tests has examples.
+- That `suffix_once` leaves the choice of numbers, scales and wording alone, unless a scale would
+  now run into a phrase, and that with no suffix it changes no answer or failure. tests/model.tests
+  and tests/suffix_once.tests check those.
 - The default phrases, scales and marks, which part of a bad style a failure names, and the messages.
 
 **Checked at run time:** nothing that these rules depend on. The code has two `panic` calls, and
