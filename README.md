@@ -133,70 +133,72 @@ stays = bands.label(
 
 ## What's proved
 These are proved of what `label` returns, for all inputs, with `scale_each_cut` and `suffix_once` on
-or off unless they say otherwise.
+or off unless they say otherwise. They're also proved of `label_decimals` for Decimals with 0, 1, 2
+and 18 places. Other Decimals run the same code, which is also tested with 3 places.
+
+**The proofs cover what a label is made of, and not how a person reads it.** Nothing checks that your
+phrases mean what they should. And wherever a rule below says "judged", it's proved that the package
+acts on its own judgment of your text, but that judgment is only tested. It can refuse a harmless
+style or miss a misleading one. For example, the scale `千` and the suffix `米²` write 5,000 m² as
+"5千米²", which means 5 km². REVIEWS.md has the known cases.
 
 **The text**
-- Each label is your phrase for one wording, with its numbers in their places, lowest first. The
-  only thing that may be added is a space before a minus sign.
+- Each label is one of your phrases with its numbers filled in, lowest first. The only thing that's
+  added is a space before a minus sign that's judged to need one.
 - Each number has its sign, your prefix and marks, and its scale, which zero goes without. Its
   digits are worth exactly that number, and its fraction ends in no zero that `min_places` didn't
   ask for.
 - Every label that names a number has your suffix straight after its last number.
 - A range's first number has your whole suffix if `suffix_once` is off, and none of it if it's on.
-  Given the same wording, numbers and scales, the option changes nothing else in a label, and so
-  nothing at all if there's no suffix.
+  Once a label's phrase, numbers and scales are chosen, the option changes nothing else in it.
 
 **What it says,** taking each phrase to mean what its English default does
-- Every possible value fits exactly one label, and that's the label of its real band. So shortening
-  a number never moves a value.
-- Each label ends before the next starts, so not even a number between two values fits both.
-- A band gets the wording for a single value exactly when its first and last values are the same.
+- Every multiple of the step fits exactly one label, and that's the label of its real band. So
+  shortening a number never moves a value.
+- No number fits two labels, even if it isn't a multiple of the step. Such a number may fit no label,
+  though, or the wrong one.
+- A band gets the phrase `only` exactly when its first and last values are the same.
 - A band's `first` and `last` are its real first and last values.
 
 **With `scale_each_cut` off**
-- All the labels share one scale.
-- At the chosen scale, no right set of labels has fewer decimal places, unless `min_places` asks for
-  more.
-- The scale is none, or one of yours that NOTES.md doesn't say to pass over. The labels that the
-  package would write at any other of those have no fewer digits. A tie goes to no scale, and then
-  to the first listed.
+- All the labels share one scale, or have none.
+- At that scale, the labels as a set can't be written correctly with fewer decimal places, unless
+  `min_places` asks for more. A single number might still be shorter.
+- Of your scales, the package uses the one at which it would write the fewest digits. It first leaves
+  out those that NOTES.md says to pass over, and those judged to run into your unit or a phrase.
+  Having no scale is always a choice, and wins a tie. Other ties go to the first listed.
 
 **With `scale_each_cut` on**
 - Every number is exactly one of your cuts, or a band's real first or last value.
-- No range invites a reader to borrow its second number's scale. That is, if the first number isn't
-  zero and shows no scale, and the second shows one, the first wouldn't be the lower with it on.
-- Each number's scale is none, or one of yours that doesn't run into your unit or a phrase. Which of
-  those it gets is only tested.
+- You never get a range like "100 to under 500k", whose first number has no scale and would still be
+  the lower one if a reader gave it the second's. A range may start at 0, which no scale changes.
+- A number's scale, if it has one, is one of yours that isn't judged to run into your unit or a
+  phrase.
 
 **When it fails**
 - It succeeds exactly when the style is accepted, the step is positive and every band can hold a
   value.
-- A style is refused exactly when one of its ten phrases has the wrong number of `{}` or repeats
-  another, a mark looks blank or like another, or clashes.stet objects to a mark, the prefix, the
-  suffix or a phrase.
-- Otherwise a failure names a bad step, or else the first cut that's out of order, or else all the
-  empty bands and no others.
+- A style is refused exactly when one of these is true:
+  - A phrase has the wrong number of `{}`, or is an exact copy of another.
+  - A mark or a scale's suffix is judged to have a digit, to look like another or to look blank. The
+    group separator may be blank.
+  - The prefix, the suffix or a phrase is judged to change how a number reads, as in the table under
+    "Style".
+- If the style is accepted, a failure names a bad step, or else the first cut that's out of order, or
+  else all the empty bands and no others.
 - It always ends, and never panics.
 
-The same is proved of `label_decimals` for Decimals with 0, 1, 2 and 18 places. It's the same code
-for the others, of which 3 places is also tested.
-
-**Where the proofs stop.** They say what the text is made of, and not how a person reads it. Nothing
-checks that your phrases mean what they should.
-
 **Only tested:**
-- Every judgment of how text reads, which clashes.stet and look.stet make and the proofs take as
-  given. That's the table above, which marks look blank, alike or like digits, when a scale would
-  run into a unit, and when a minus sign needs a space. tests/styles.tests has styles to refuse and
-  to accept, and tests/reader.tests tries every short run of some troublesome characters, and their
-  look-alikes, on each side of a number.
+- The judgments above. tests/styles.tests has styles to refuse and to accept, and tests/reader.tests
+  tries every short run of some troublesome characters, and their look-alikes, on each side of a
+  number.
 - That the finished text can be read in only one way. tests/reader.tests parses it back in four
-  styles of wording and five units, and compares it with the cuts.
-- The choice among wordings that are all right, such as "5 to 9" or "5 to under 10".
+  sets of phrases and five units, and compares it with the cuts.
+- The choice among labels that are equally correct, such as "5 to 9" or "5 to under 10".
   With `scale_each_cut`, that includes which scale a number takes, and that a cut loses its scale
-  only where a range would borrow it. tests/model.tests compares whole labels with plain models of
-  NOTES.md, and tests/own_scales.tests has examples.
-- That `suffix_once` leaves the choice of numbers, scales and wording alone, unless a scale would
+  only to avoid a range like "100 to under 500k". tests/model.tests compares whole labels with plain
+  models of NOTES.md, and tests/own_scales.tests has examples.
+- That `suffix_once` leaves the choice of numbers, scales and phrases alone, unless a scale would
   now run into a phrase, and that with no suffix it changes no answer or failure. tests/model.tests
   and tests/suffix_once.tests check those.
 - The default phrases, scales and marks, which part of a bad style a failure names, and the messages.
