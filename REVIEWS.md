@@ -53,3 +53,53 @@ These follow the documents, but could hurt a user.
 
 The trusted text reads as NOTES.md warns: `-USD {}` writes 5 as "-USD 5", and the suffix ` k` gives
 "5k k". Two phrases that differ only by a no-break space or an invisible character also pass.
+
+## 2027-01-09, of 6294c24
+
+### What I tried
+The code is the same as in the review above, so I looked where that one didn't. Calls went through a
+separate program that adds the package.
+
+- 100,000 random calls in 22 styles, which had all ten phrases and the marks, scales and units of
+  German, Turkish, Hindi, Hebrew, Korean and other languages, or interval notation. I parsed each of
+  the 77,405 legends that came back. Every label had one reading, and the values beside each cut fit
+  only their own band's label.
+- One argument changed at a time. Counting in finer units changed no label, and listing the scales
+  backward changed only ties. On 30,000 of the calls, `suffix_once` changed no number or phrase, and
+  mirroring the cuts about zero mirrored the numbers on a shared scale.
+- About 100 legends by hand, with scales that combine, unusual marks and signs, and markup.
+- The project's tests as JavaScript and as Wasm, and the proof of a caller that has `must not panic`
+  and a Decimal with 4 places. All passed.
+- 200,000 equal cuts, 200,000 negative ones, 1,000 scales and a suffix of 1 MB. Each took under a
+  second.
+
+### Bugs
+I found no new one. "5千米²", above, is still open. The scale `キロ` and the suffix `メートル²` give the
+same fault.
+
+### For the owner to decide
+These follow the documents, but could hurt a user.
+
+- **Should a range whose first number has a scale still count as borrowing one?** Rule 10 is applied
+  only where the first number has none, as the owner asked. But in some languages scales combine, and
+  people write the larger one just once. With `scale_each_cut`, each of these bands starts at its
+  first number and ends at its second, and is easily read as starting far higher:
+
+  | Band | Scales | Style | Label | Reads as starting at |
+  |-|-|-|-|-|
+  | 1,000 to 50 million | `천`, `만`, `억`, `조` | `{}~{}`, suffix `원`, `suffix_once` | "1천~5,000만원" | 10 million |
+  | 1,000 to 50 million | `千`, `万`, `千万` | `{}〜{}`, suffix `円`, `suffix_once` | "1千〜5千万円" | 10 million |
+  | 2,000 to 5 billion | ` mil`, ` millones`, ` mil millones` | `de {} a {}` | "de 2 mil a 5 mil millones" | 2 billion |
+
+- **Should a partly translated style fall back to English without warning?** README.md says to set
+  all ten phrases, but case 6 of the last ticket sets three, and works only for its own cuts. With
+  bands that start at 1,000, 2,500 and 5,000 it gives "unter 1k €", "1k to under 2,5k €", "2,5k to
+  under 5k €" and "mindestens 5k €".
+- **Should the checks see through markup?** The suffix `<i>m</i>²` gives "5k<i>m</i>²" for 5,000 m²,
+  which a page shows as "5km²". README.md doesn't say that a style has to be plain text.
+- **Should these harmless styles be accepted?** The prefixes `B/.` (Panama's currency) and `z-score `
+  are refused, though the phrase `z-score {} to {}` passes. So is a unit that only begins like a
+  scale with no case, such as `조각` (pieces) with the scale `조`, while `kg` passes with `k`.
+
+README.md says that `label_decimals` takes any Decimal, but cuts of one with a range, such as
+`Usd where 0 <= it <= 1_000_000`, don't compile.
