@@ -37,3 +37,82 @@ test "a label's own numbers aren't powers" {
     expect legend(Style { ..style, phrases }) == "under 5千米 | 5千米{words}8千米 | 8千米 or more"
   }
 }
+
+// Units in scripts that have no case. Some have vowel signs, or are written as one character.
+const units: List<Text> = ["米", "メートル", "㍍", "미터", "मीटर", "เมตร", "متر", "\u{200b}米"]
+
+const powers: List<Text> = [
+  "²",
+  "2",
+  "２",
+  "२",
+  "^3",
+  "＾3",
+  "⁻¹",
+  "-1",
+  "−1",
+  "▲1",
+  "^-1",
+  "-^1",
+  "\u{2060}²",
+  "²/年",
+]
+
+// After these, a digit belongs to something else.
+const other_endings: List<Text> = ["", "^", "-", " 2", "/10", "/米²", "m²", "^^2", "--1", "^ 2"]
+
+// Each way for a style to put `text` after a number: the suffix has its start, and a phrase has the
+// rest.
+fn styles_with(text: Str, base: Style) -> List<Style> {
+  after_first = Phrases { from_to_under: `{}` + text + ` to under {}` }
+  var styles: List<Style> = [
+    Style { ..base, suffix: text },
+    Style { ..base, suffix: " a year", suffix_once: true, phrases: after_first },
+  ]
+
+  var rest = text
+  while not rest.is_empty() {
+    for phrases in [
+      Phrases { under: `under {}` + rest },
+      Phrases { from_to_under: `{}` + rest + ` to under {}` },
+      Phrases { from_to_under: `{} to under {}` + rest },
+    ] {
+      styles.push(Style { ..base, suffix: text.trim_suffix(rest), phrases })
+    }
+
+    _ = rest.next_char()
+  }
+
+  styles
+}
+
+test "wherever a unit and its power are written, no scale is raised along with them" {
+  scale = each("千", "キロ", "k", "किलो", " 천\u{200e}")
+  base = Style {
+    scales: [Scale { zeros: 3, suffix: scale }],
+    minus_sign: "▲",
+    scale_each_cut: each(false, true),
+  }
+
+  for unit in units {
+    for power in powers {
+      for style in styles_with(unit + power, base) { expect not legend(style).contains(scale) }
+    }
+
+    for ending in other_endings {
+      for style in styles_with(unit + ending, base) { expect legend(style).contains(scale) }
+    }
+  }
+}
+
+test "a scale that doesn't end in a letter stands apart from a unit with a power" {
+  scale = each("千 ", " тыс.")
+  style = Style { scales: [Scale { zeros: 3, suffix: scale }], suffix: "米²" }
+  expect legend(style).starts_with("under 5{scale}米²")
+}
+
+test "a scale that's left out makes way for another" {
+  scales = chinese + [Scale { zeros: 3, suffix: "k " }]
+  style = Style { scales, suffix: "米²", scale_each_cut: each(false, true) }
+  expect legend(style).starts_with("under 5k 米²")
+}
