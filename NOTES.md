@@ -84,7 +84,8 @@
 ### With any options
 - A scale is left out if it would join a letter in the suffix or in any phrase. So the suffix "m²"
   gives "5,000m²" and never "5km²", while " m²" gives "5k m²". Only letters that have case join, so
-  "5万km" is written.
+  "5万km" is written, unless README.md's rule for powers applies. There a letter may carry accents or
+  vowel signs, and "^" and a minus sign may come in either order.
 - Zero has no scale's suffix, and a minus sign comes before the prefix, as in "-$5".
 - Where a minus sign would come straight after a letter and pass for a hyphen, it gets a space
   before it. So `U{}` gives "U18" and "U -5".

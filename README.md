@@ -84,6 +84,12 @@ Other text is taken on trust, so the suffixes `e3`, ` k` and ` million` pass, as
 A scale isn't used if it would run into your unit. The suffix `m²` gives "5,000m²" and never "5km²".
 Start the suffix with a space to get "5k m²".
 
+Letters that have no case only count if they have a power. A scale that ends in a letter is left out
+if the suffix or any phrase would follow it straight away with such letters, and then a digit such as
+² or 2, which may follow "^", a minus sign or both. A label's own numbers aren't powers. So the scale
+`千` and the suffix `米²` give "5,000米²", since "5千米²" is 5 km². The rule knows no words: `平方米`,
+`元/米²` and `m²` all keep `千`, and a digit that isn't meant as a power still costs you the scale.
+
 ## A scale for each cut
 By default the labels share one scale and precision, which makes them easy to compare. Set
 `scale_each_cut` if your cuts cover a wide range, or if readers should see the very numbers that you
@@ -139,8 +145,9 @@ and 18 places. Other Decimals run the same code, which is also tested with 3 pla
 **The proofs cover what a label is made of, and not how a person reads it.** Nothing checks that your
 phrases mean what they should. And wherever a rule below says "judged", it's proved that the package
 acts on its own judgment of your text, but that judgment is only tested. It can refuse a harmless
-style or miss a misleading one. For example, the scale `千` and the suffix `米²` write 5,000 m² as
-"5千米²", which means 5 km². REVIEWS.md has the known cases.
+style or miss a misleading one. For example, it doesn't see through markup, so the suffix `<i>m</i>²`
+gives what a page shows as "5km²". The rules above give their limits, and NOTES.md has the other known
+cases.
 
 **The text**
 - Each label is one of your phrases with its numbers filled in, lowest first. The only thing that's
@@ -191,7 +198,7 @@ style or miss a misleading one. For example, the scale `千` and the suffix `米
 **Only tested:**
 - The judgments above. tests/styles.tests has styles to refuse and to accept, and tests/reader.tests
   tries every short run of some troublesome characters, and their look-alikes, on each side of a
-  number.
+  number. tests/powers.tests tries units with powers in several scripts.
 - That the finished text can be read in only one way. tests/reader.tests parses it back in four
   sets of phrases and five units, and compares it with the cuts.
 - The choice among labels that are equally correct, such as "5 to 9" or "5 to under 10".

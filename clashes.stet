@@ -26,13 +26,17 @@ pub fn is_clear_phrase(phrase: Str, look: Look) -> Bool {
     and is_clear_after(look.suffix + as_seen(closing else words), look)
 }
 
-// Whether a scale would join the letters after it in some label, as in "5km²" for 5,000m².
+// Whether a scale would join the letters after it in some label, as in "5km²" or "5千米²" for
+// 5,000m².
 pub fn runs_into_a_word(scale: Scale, style: Style) -> Bool {
+  seen = as_seen(scale.suffix)
   for wording in every_kind {
     count = wording.numbers().size
     for index, words in phrase_for(wording, style.phrases).split_text(placeholder) {
+      if index == 0 { continue }
       suffix = if index < count { first_suffix(style) } else { style.suffix }
-      if index > 0 and make_one_word(as_seen(scale.suffix), as_seen(suffix + words)) { return true }
+      after = as_seen(suffix + words)
+      if make_one_word(seen, after) or shares_a_power(seen, after, style) { return true }
     }
   }
 
@@ -133,6 +137,8 @@ fn is_digit(char: Char) -> Bool {
 // The hyphens, the short dashes and the minus sign. An em dash is too long to pass for a sign.
 fn is_dash(char: Char) -> Bool { char is '-' | '\u{2010}'..='\u{2013}' | '\u{2212}' }
 
+fn is_one_dash(text: Str) -> Bool { text.char_count() == 1 and text.chars.all(is_dash) }
+
 // Whether a sign also serves to join words, as every dash but the true minus sign does.
 fn is_hyphen(sign: Str) -> Bool {
   first_char(sign) is some(first) and is_dash(first) and first != '\u{2212}'
@@ -149,6 +155,24 @@ fn make_one_word(left: Str, right: Str) -> Bool {
     and has_case(last)
     and first_char(right) is some(next)
     and has_case(next)
+}
+
+// Letters without case do join a scale if they have a power, which then covers the scale too.
+fn shares_a_power(scale: Str, text: Str, style: Style) -> Bool {
+  (unit, rest) = unicode.split_prefix_where(
+    text,
+    char => is_combining(char) or (unicode.is_letter(char) and not has_case(char)),
+  )
+  last_letter(unit) is not none
+    and last_letter(scale) is not none
+    and starts_with_a_power(rest, as_seen(style.minus_sign))
+}
+
+// A power is a digit, which may follow "^", a minus sign or both.
+fn starts_with_a_power(text: Str, minus_sign: Str) -> Bool {
+  marks = before_first_digit(text) else return false
+  sign = marks.strip_prefix("^") else marks.trim_suffix("^")
+  sign.is_empty() or sign == minus_sign or is_one_dash(sign)
 }
 
 fn has_case(char: Char) -> Bool { unicode.is_lower(char) or unicode.is_upper(char) }
