@@ -144,3 +144,66 @@ test "cuts at the ends of Int's range are labeled" {
     == "-9.223372036854775808 or less | -9.223372036854775807 to 9.223372036854775806 | 9.223372036854775807 or more"
   expect written(9_000_000_000_000_000_000) == "9,000,000T"
 }
+
+const spanish: Style = Style {
+  phrases: Phrases { from_to: `de {} a {}` },
+  scales: [
+    Scale { zeros: 3, suffix: " mil" },
+    Scale { zeros: 6, suffix: " millones" },
+    Scale { zeros: 9, suffix: " mil millones" },
+  ],
+}
+
+fn one_band(start: Int, end: Int, style: Style = Style {}) -> Text {
+  legend([:starts_at(start), :ends_at(end)], 1, style)
+}
+
+test "a cut is written in full if the range below would borrow the end of its scale" {
+  expect one_band(2_000, 5_000_000_000, spanish)
+    == "under 2 mil | de 2 mil a 5,000,000,000 | over 5,000,000,000"
+  expect one_band(500, 5_000_000_000, spanish)
+    == "under 500 | de 500 a 5,000,000,000 | over 5,000,000,000"
+}
+
+test "a first number that has a scale can borrow another" {
+  korean = Style {
+    phrases: Phrases { from_to: `{}~{}` },
+    scales: [
+      Scale { zeros: 3, suffix: "천" },
+      Scale { zeros: 4, suffix: "만" },
+      Scale { zeros: 8, suffix: "억" },
+    ],
+    suffix: "원",
+    suffix_once: true,
+  }
+
+  expect one_band(1_000, 50_000_000, korean) == "under 1천원 | 1천~50,000,000원 | over 50,000,000원"
+
+  japanese = Style {
+    phrases: Phrases { from_to: `{}〜{}` },
+    scales: [
+      Scale { zeros: 3, suffix: "千" },
+      Scale { zeros: 4, suffix: "万" },
+      Scale { zeros: 7, suffix: "千万" },
+    ],
+    suffix: "円",
+    suffix_once: true,
+  }
+
+  expect one_band(1_000, 50_000_000, japanese)
+    == "under 1千円 | 1千〜50,000,000円 | over 50,000,000円"
+}
+
+test "scales that combine stand if the first number would no longer be the lower" {
+  expect one_band(5_000, 5_000_000_000, spanish)
+    == "under 5 mil | de 5 mil a 5 mil millones | over 5 mil millones"
+  expect one_band(2_000, 5_000_000, spanish)
+    == "under 2 mil | de 2 mil a 5 millones | over 5 millones"
+  expect one_band(2_000, 5_000_000_000) == "under 2k | 2k to 5B | over 5B"
+}
+
+test "a first number with a scale borrows none if it's negative, or its scale is the second's" {
+  expect one_band(-5_000, 2_000_000) == "under -5k | -5k to 2M | over 2M"
+  thousands = Style { scales: [Scale { zeros: 3, suffix: "k" }] }
+  expect one_band(2_000, 5_000_000, thousands) == "under 2k | 2k to 5,000k | over 5,000k"
+}
