@@ -2,6 +2,7 @@
 
 import ./clashes { runs_into_a_word }
 import ./cuts { Cut, Gap, are_in_order, is_above, position }
+import ./look { as_seen }
 import ./numerals { Notation, digits_of }
 import ./style { Places, Scale, Style }
 import ./wording { Seam, Wording, are_right, is_single, word_highest, word_lowest, word_range }
@@ -22,7 +23,7 @@ pub spec fn are_right_and_plain(
 ) -> Bool {
   are_right(drafts.map(draft => draft.wording), gaps, 1) and every draft in drafts {
     names_real_numbers(draft.wording, cuts, gaps)
-      and not invites_a_borrowed_scale(draft)
+      and not invites_a_borrowed_scale(draft, style)
       and is_allowed(draft.first, places, style)
       and is_allowed(draft.second, places, style)
   }
@@ -46,19 +47,23 @@ spec fn is_real(number: Int, cuts: [Cut<Int>], gaps: [Gap]) -> Bool {
 }
 
 // Whether a range would still run from low to high, but from somewhere else, if a reader put its
-// second number's scale on a first that shows none.
-spec fn invites_a_borrowed_scale(draft: Draft) -> Bool {
-  match draft.wording {
-    :any_value | :only(_) | :under(_) | :or_less(_) | :over(_) | :or_more(_) => false
-    :from_to(low, high)
-      | :from_to_under(low, high)
-      | :over_to(low, high)
-      | :over_to_under(low, high) => low != 0
-        and draft.first.scale is none
-        and high != 0
-        and draft.second.scale is some(scale)
-        and low * 10.power(scale.zeros) < high
+// second number's scale on the first. A first number above zero can take that on top of a different
+// scale, and can take just its end, as in "de 2 mil a 5 mil millones".
+spec fn invites_a_borrowed_scale(draft: Draft, style: Style) -> Bool {
+  (low, high) = match draft.wording {
+    :any_value | :only(_) | :under(_) | :or_less(_) | :over(_) | :or_more(_) => return false
+    :from_to(start, end)
+      | :from_to_under(start, end)
+      | :over_to(start, end)
+      | :over_to_under(start, end) => (start, end)
   }
+
+  shown = draft.second.scale else return false
+  if low == 0 or high == 0 { return false }
+  (draft.first.scale is none and low * 10.power(shown.zeros) < high)
+    or (low > 0 and draft.first.scale != shown and any lent in style.scales {
+      as_seen(shown.suffix).ends_with(as_seen(lent.suffix)) and low * 10.power(lent.zeros) < high
+    })
 }
 
 spec fn is_allowed(notation: Notation, places: Places, style: Style) -> Bool {

@@ -184,13 +184,16 @@ fn borrows_a_scale(request: Request, scales: [Scale?], band: Int) -> Bool {
   if request.ends[band].first == request.ends[band].last { return false }
   low = own_ends_at_cut(request, band - 1, scales[band - 1]).1.number
   high = own_ends_at_cut(request, band, scales[band]).0.number
-  low != 0
-    and not shows_a_scale(written(low, request, scales[band - 1]))
-    and shows_a_scale(written(high, request, scales[band]))
-    and i128(low) * 10.pow(scales[band]?.zeros else 0) < high
+  first = scale_shown(written(low, request, scales[band - 1]))
+  second = scale_shown(written(high, request, scales[band]))
+  request.style.scales.any(scale => {
+    takes_it_whole = low != 0 and first == "" and second == scale.suffix
+    takes_its_end = low > 0 and first != second and second.ends_with(scale.suffix)
+    (takes_it_whole or takes_its_end) and i128(low) * 10.pow(scale.zeros) < high
+  })
 }
 
-fn shows_a_scale(text: Str) -> Bool { text.bytes.any(byte => byte.is_letter()) }
+fn scale_shown(text: Str) -> Text { text.trim_start_chars(ascii_set("-0123456789,.")) }
 
 fn own_scale_label(request: Request, scales: [Scale?], index: Int) -> Text {
   band = request.ends[index]
@@ -252,6 +255,19 @@ test "the scale is the model's, whichever are offered" (
   check_against_model(legend, Style { scales, min_places }, places)
 }
 
+// Many of these end with another, as " mil millones" does with " millones".
+const combining_names: List<Text> = ["a", "ba", "b", "ab", "aba", "c", "ca", "bb"]
+
+test "the labels are the model's where scales combine" (
+  legend: Legend,
+  offered: SomeScales,
+  places: Few,
+) {
+  scales =
+    List.filled_by(offered.size, i => Scale { zeros: offered[i], suffix: combining_names[i] })
+  check_against_model(legend, Style { scales }, places)
+}
+
 // These are at and around the points where a cut gains or loses a scale.
 const telling_cuts: List<Int> = [
   -1_250_000, -1_001, -1_000, 0, 1, 5, 999, 1_000, 1_250, 1_500, 5_000, 1_234_000, 1_250_000,
@@ -259,6 +275,13 @@ const telling_cuts: List<Int> = [
 
 test "with a scale for each cut, every three telling cuts have the model's labels" {
   step = each(1, 12, 250, 1_000)
+  combining: List<Scale> = [
+    Scale { zeros: 2, suffix: "h" },
+    Scale { zeros: 3, suffix: "k" },
+    Scale { zeros: 5, suffix: "hk" },
+  ]
+
+  style = each(Style {}, Style { scales: combining })
   for i, low in telling_cuts {
     for j, middle in telling_cuts[i..] {
       for high in telling_cuts[i + j..] {
@@ -268,7 +291,7 @@ test "with a scale for each cut, every three telling cuts have the model's label
             cut_at(middle, sides % 4 < 2),
             cut_at(high, sides % 2 == 0),
           ]
-          check_own_scales(cuts, step, Style {}, 0)
+          check_own_scales(cuts, step, style, 0)
         }
       }
     }

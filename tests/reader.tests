@@ -95,10 +95,11 @@ fn read_number(text: Str, style: Style, places: Int) -> (Number, Str)? {
   }
 
   // A reader takes Latin letters that touch as one word, so the k in "5kg" belongs to the unit.
-  scale = style.scales.first_where(
+  scales = style.scales.filter(
     scale => rest.strip_prefix(scale.suffix) is some(after)
       and not (ends_with_a_letter(scale.suffix) and starts_with_a_letter(after))
   )
+  scale = scales.max_by(scale => scale.suffix.size)
   if scale is some(used) {
     zeros += used.zeros
     rest = rest[used.suffix.size..]
@@ -309,6 +310,38 @@ test "labels in other languages and units read back as their bands" (
     style = Style { ..style_for(locale, unit), min_places, suffix_once }
     check_and_mend(legend.cuts(), legend.step(), style, places)
   }
+}
+
+// A Spanish reader carries the last words of a range back to a first number that lacks them, so
+// long as the range then still goes upward.
+test "no range in Spanish can be read as starting higher than it does" {
+  style = Style {
+    scales: [
+      Scale { zeros: 3, suffix: " mil" },
+      Scale { zeros: 6, suffix: " millones" },
+      Scale { zeros: 9, suffix: " mil millones" },
+      Scale { zeros: 12, suffix: " billones" },
+    ],
+    scale_each_cut: true,
+  }
+
+  numbers = List.filled_by(17, zeros => 10.pow(zeros)).flat_map(one => [one, 2 * one, 5 * one + 1])
+  var misread = List<Text>()
+  for index, start in numbers {
+    for end in numbers[index + 1..] {
+      label = bands.label([:starts_at(start), :ends_at(end)], 1, style)[1].label
+      [low, high] = read_label(label, style, 0).numbers else panic("it's a range")
+      for scale in style.scales {
+        if label.ends_with(scale.suffix)
+            and low.zeros != high.zeros
+            and low.units * 10.pow(scale.zeros) < high.units {
+          misread.push(label)
+        }
+      }
+    }
+  }
+
+  expect misread == []
 }
 
 // Finds the numbers in a label at a glance, knowing the marks and scales but none of the words or
