@@ -6,6 +6,10 @@
   suffix `%` is refused, since "5%,9%" would become "5,9%". `{}to{}` with the suffix ` kg` gets no
   scale, since it would give "5kto9k kg". The other choice is to keep both suffixes in such a
   phrase.
+- **Does a first number with no scale "show a different scale" from its second?** We say that it
+  does, since "de 500 a 5 mil millones" reads as starting at 500 million. So that's written "de 500 a
+  5,000,000,000". The other choice is to apply the rule for scales that combine only where both
+  numbers show a scale.
 
 ## Rules that must always hold
 1. Every value that my data can hold fits exactly one label, and that's the label of its real band.
@@ -23,7 +27,7 @@
 9. With `scale_each_cut`, every number that I see is exactly one of my cuts, or a band's real first
    or last value.
 10. With `scale_each_cut`, no range invites me to carry its second number's scale back to its first,
-    so I never see "100 to under 500k".
+    or just the end of that scale. So I never see "100 to under 500k" or "de 2 mil a 5 mil millones".
 11. Every label that names a number shows my suffix, straight after its last number.
 12. Unless I set `suffix_once`, every number has my suffix. With no suffix, setting it changes no
     answer.
@@ -45,7 +49,7 @@
   each number. So with a step of 0.001 we write "1.375 to 2.749", and not "1.375 to under 2.75".
 - With `scale_each_cut`, `min_places` doesn't pad a zero that's written at a cut's scale, as in
   "-$5k to $0". A cut at zero has no scale, and is "$0.00".
-- The rule against a borrowed scale applies to negative numbers too.
+- The rule against a borrowed scale applies to negative numbers too, if they show no scale.
 
 ### With a shared scale, which is the default
 - All the numbers are rounded to one precision, and each then drops its trailing zeros.
@@ -74,6 +78,8 @@
   and the first would still be the lower with that scale on it. Its upper cut is then written in
   full on both sides, and worded afresh. Cuts are settled from lowest to highest. So "100 to under
   1k" stands, since 100k isn't below 1k, but "-100 to under 1k" becomes "-100 to 999".
+- README.md's rule for scales that combine is a second way to borrow, with the same result. It
+  compares the scales' texts by how they look.
 
 ### With `suffix_once`
 - The first number of each of the four kinds of range loses the whole suffix, with any space that it

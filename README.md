@@ -112,6 +112,12 @@ With a shared scale, the last of those is "$1,000,000k or more".
   show more decimal places than the cut. Then they name the cut, as in "50k to under 1M".
 - "100 to under 500k" could be read as starting at 100k. So there the upper cut is written in full,
   which gives "100 to 499,999" and then "500,000 to under 1M".
+- Where scales combine, "de 2 mil a 5 mil millones" could be read as starting at 2 billion, so it's
+  "de 2 mil a 5,000,000,000". That happens if the first number is above zero, doesn't show the
+  second's scale, and would still be the lower when multiplied by any of your scales whose text is,
+  or ends, the text of the second's. The rule only knows the scales that you list, so ` mil millones`
+  lends ` millones` only if that's one of them. It also applies in languages whose scales don't
+  combine, so you get "1k to 5,000,000,000,000,000" and not "1k to 5,000T".
 
 Each band's `first` and `last`, and every failure, are the same either way. NOTES.md has the exact
 rules.
@@ -179,6 +185,9 @@ cases.
 - Every number is exactly one of your cuts, or a band's real first or last value.
 - You never get a range like "100 to under 500k", whose first number has no scale and would still be
   the lower one if a reader gave it the second's. A range may start at 0, which no scale changes.
+- Nor do you get one like "de 2 mil a 5 mil millones", whose first number is above zero, doesn't show
+  the second's scale, and would still be the lower one with any of your scales that's judged to look
+  like the second's, or like its end.
 - A number's scale, if it has one, is one of yours that isn't judged to run into your unit or a
   phrase.
 
@@ -203,7 +212,7 @@ cases.
   sets of phrases and five units, and compares it with the cuts.
 - The choice among labels that are equally correct, such as "5 to 9" or "5 to under 10".
   With `scale_each_cut`, that includes which scale a number takes, and that a cut loses its scale
-  only to avoid a range like "100 to under 500k". tests/model.tests compares whole labels with plain
+  only to avoid a range that would borrow it. tests/model.tests compares whole labels with plain
   models of NOTES.md, and tests/own_scales.tests has examples.
 - That `suffix_once` leaves the choice of numbers, scales and phrases alone, unless a scale would
   now run into a phrase, and that with no suffix it changes no answer or failure. tests/model.tests

@@ -50,6 +50,8 @@ spec fn is_real(number: Int, cuts: [Cut<Int>], gaps: [Gap]) -> Bool {
 // second number's scale on the first. A first number above zero can take that on top of a different
 // scale, and can take just its end, as in "de 2 mil a 5 mil millones".
 spec fn invites_a_borrowed_scale(draft: Draft, style: Style) -> Bool {
+  opaque
+
   (low, high) = match draft.wording {
     :any_value | :only(_) | :under(_) | :or_less(_) | :over(_) | :or_more(_) => return false
     :from_to(start, end)
@@ -84,12 +86,12 @@ spec fn is_edge_at(edge: Edge, cut: Cut<Int>, gap: Gap) -> Bool {
 }
 
 // Whether the edge at `index` is right, and lends no scale to a range below it.
-spec fn is_settled(index: Int, edges: [Edge], cuts: [Cut<Int>], gaps: [Gap]) -> Bool {
+spec fn is_settled(index: Int, edges: [Edge], cuts: [Cut<Int>], gaps: [Gap], style: Style) -> Bool {
   0 <= index < edges.size <= cuts.size == gaps.size
     and is_edge_at(edges[index], cuts[index], gaps[index])
     and (index == 0
       or is_single(gaps, index)
-      or not lends_its_scale(edges[index], edges[index - 1]))
+      or not invites_a_borrowed_scale(draft_range(edges[index - 1], edges[index]), style))
 }
 
 pub fn draft_labels(cuts: [Cut<Int>], gaps: [Gap], places: Places, style: Style) -> List<Draft> {
@@ -117,7 +119,7 @@ fn settle_cuts(
 ) -> List<Edge> {
   require gaps.size == cuts.size
   claim result.size == cuts.size
-  claim every index in 0..result.size { is_settled(index, result, cuts, gaps) }
+  claim every index in 0..result.size { is_settled(index, result, cuts, gaps, style) }
   claim every edge in result { is_among(edge.notation, scales, places) }
 
   var edges = List<Edge>()
@@ -125,7 +127,7 @@ fn settle_cuts(
     gap = gaps[index]
     edge = write_cut(cut, gap, own_notation(position(cut), scales, places, style), style)
     ends_a_range = index > 0 and gaps[index - 1].first != gap.last
-    if ends_a_range and lends_its_scale(edge, edges[index - 1]) {
+    if ends_a_range and lends_its_scale(edge, edges[index - 1], style) {
       edges.push(write_cut(cut, gap, in_full(places), style))
     } else {
       edges.push(edge)
@@ -164,7 +166,10 @@ fn draft_label(
     return in_one_notation(:only(last), own_notation(last, scales, places, style))
   }
 
-  upper = edges[band]
+  draft_range(lower, edges[band])
+}
+
+fn draft_range(lower: Edge, upper: Edge) -> Draft {
   Draft {
     wording: word_range(lower.seam, upper.seam),
     first: lower.notation,
@@ -214,8 +219,11 @@ fn write_cut(cut: Cut<Int>, gap: Gap, notation: Notation, style: Style) -> Edge 
 }
 
 // Whether a reader might carry the scale at the top of a range back to its first number, and so
-// take "100 to under 500k" to start at 100k.
-fn lends_its_scale(upper: Edge, lower: Edge) -> Bool {
+// take "100 to under 500k" to start at 100k. Where scales combine, they might carry just its end,
+// and take "de 2 mil a 5 mil millones" to start at 2 mil millones.
+fn lends_its_scale(upper: Edge, lower: Edge, style: Style) -> Bool {
+  claim result == invites_a_borrowed_scale(draft_range(lower, upper), style)
+
   low = match lower.seam {
     :apart(_, at) | :starts_at(at) | :ends_at(at) => at
   }
@@ -225,8 +233,15 @@ fn lends_its_scale(upper: Edge, lower: Edge) -> Bool {
   }
 
   scale = upper.notation.scale else return false
-  low != 0 and lower.notation.scale is none and high != 0 and i128(low) * 10.pow(scale.zeros) < high
+  if low == 0 or high == 0 or lower.notation.scale == scale { return false }
+  if lower.notation.scale is none and stays_lower(low, scale, high) { return true }
+  low > 0
+    and style.scales.any(
+      lent => stays_lower(low, lent, high) and as_seen(scale.suffix).ends_with(as_seen(lent.suffix))
+    )
 }
+
+fn stays_lower(low: Int, scale: Scale, high: Int) -> Bool { i128(low) * 10.pow(scale.zeros) < high }
 
 fn places_shown(units: Int, notation: Notation, style: Style) -> Size {
   digits_of(units, notation, style).fraction.size
