@@ -1,0 +1,29 @@
+// After a negative number, a range's dash would pass for a minus sign, as in "-5-4". Labels are
+// given lowest first, with | between them.
+
+import bands { Phrases, Style }
+
+fn legend(starts: [Int], from_to: Str, style: Style = Style {}) -> Text {
+  bands.label(starts.map(at => :starts_at(at)), 1, Style { ..style, phrases: Phrases { from_to } })
+    .map(band => band.label)
+    .join(" | ")
+}
+
+test "a range's dash gets a space on each side if its first number is negative" {
+  expect legend([-10, -5, 5, 10], `{}-{}`, Style { scale_each_cut: each(false, true) })
+    == "under -10 | -10 - -6 | -5 - 4 | 5-9 | 10 or more"
+}
+
+test "the spaces come between the dash and a unit" {
+  celsius = Style { minus_sign: "−", suffix: "°C" }
+  expect legend([-5, 0, 5], `{}–{}`, Style { ..celsius, suffix_once: true })
+    == "under −5°C | −5 – −1°C | 0–4°C | 5°C or more"
+  expect legend([-5, 5], `{}–{}`, celsius) == "under −5°C | −5°C – 4°C | 5°C or more"
+  expect legend([-5, 5], `{}-{}`, Style { prefix: "$" }) == "under -$5 | -$5 - $4 | $5 or more"
+}
+
+test "anything but a lone dash is left as it is" {
+  words = each(" - ", "- ", "—", "~", "..", "%–%", "kg-")
+  from_to = `{}` + words + `{}`
+  expect legend([-5, 5], from_to) == "under -5 | -5{words}4 | 5 or more"
+}
