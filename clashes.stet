@@ -48,6 +48,10 @@ pub fn hides_a_sign(words: Str, style: Style) -> Bool {
   ends_with_a_letter(as_seen(words)) and is_hyphen(as_seen(style.minus_sign))
 }
 
+// Whether these words between a range's numbers are just a dash. After a negative number that would
+// pass for a second minus sign, as in "-5-4".
+pub fn is_lone_dash(words: Str) -> Bool { is_one_dash(as_seen(words)) }
+
 fn is_clear_between(words: Str, look: Look) -> Bool {
   between = look.first_suffix + words + look.prefix
   not words.is_blank()

@@ -1,6 +1,6 @@
 // The words around the numbers.
 
-import ./clashes { hides_a_sign }
+import ./clashes { hides_a_sign, is_lone_dash }
 import ./numerals { Notation, numeral, write_number }
 import ./problem { Problem }
 import ./style { Style, first_suffix }
@@ -47,15 +47,28 @@ spec fn filled(
   later: Notation,
   style: Style,
 ) -> [u8] {
+  rest_filled(phrase, numbers, first, later, style, false)
+}
+
+// The same for what's left of a phrase, which may come after a number.
+spec fn rest_filled(
+  phrase: Str,
+  numbers: [Int],
+  first: Notation,
+  later: Notation,
+  style: Style,
+  follows_a_negative: Bool,
+) -> [u8] {
   decreases numbers.size
 
   number = numbers.first() else return phrase
   at = phrase.find_bytes(`{}`) else return phrase
-  phrase[..at]
-    + (if number < 0 and hides_a_sign(phrase[..at], style) { " ".bytes } else { [] })
+  words = phrase[..at]
+  (if follows_a_negative and is_lone_dash(words) { " ".bytes + words + " " } else { words.bytes })
+    + (if number < 0 and hides_a_sign(words, style) { " ".bytes } else { [] })
     + numeral(number, first, style)
     + (if style.suffix_once and numbers.size > 1 { [] } else { style.suffix.bytes })
-    + filled(phrase[at + 2..], numbers[1..], later, later, style)
+    + rest_filled(phrase[at + 2..], numbers[1..], later, later, style, number < 0)
 }
 
 // A label never loses its unit: it ends with its last number, the suffix and the phrase's last
@@ -82,6 +95,7 @@ pub proof fn the_suffix_follows_the_last_number(
       first,
       second,
       style,
+      false,
     )
   }
 }
@@ -92,17 +106,18 @@ proof fn filled_ends_with_the_suffix(
   first: Notation,
   later: Notation,
   style: Style,
+  follows_a_negative: Bool,
 ) {
   require 0 < numbers.size == phrase.count_occurrences(placeholder)
   decreases numbers.size
-  claim filled(phrase, numbers, first, later, style).ends_with(
+  claim rest_filled(phrase, numbers, first, later, style, follows_a_negative).ends_with(
     numeral(numbers[numbers.size - 1], if numbers.size == 1 { first } else { later }, style)
       + style.suffix
       + closing_words(phrase)
   )
 
   if numbers.size > 1 and phrase.find_bytes(`{}`) is some(at) {
-    filled_ends_with_the_suffix(phrase[at + 2..], numbers[1..], later, later, style)
+    filled_ends_with_the_suffix(phrase[at + 2..], numbers[1..], later, later, style, numbers[0] < 0)
   }
 }
 

@@ -2,6 +2,7 @@
 // given lowest first, with | between them.
 
 import bands { Phrases, Style }
+import ./round_cuts { Few, Legend, with_no_empty_band }
 
 fn legend(starts: [Int], from_to: Str, style: Style = Style {}) -> Text {
   bands.label(starts.map(at => :starts_at(at)), 1, Style { ..style, phrases: Phrases { from_to } })
@@ -26,4 +27,46 @@ test "anything but a lone dash is left as it is" {
   words = each(" - ", "- ", "—", "~", "..", "%–%", "kg-")
   from_to = `{}` + words + `{}`
   expect legend([-5, 5], from_to) == "under -5 | -5{words}4 | 5 or more"
+}
+
+// All four kinds of range, with only `words` between their numbers.
+fn ranges_with(words: Str) -> Phrases {
+  range = `{}` + words + `{}`
+  Phrases {
+    from_to: range,
+    from_to_under: "[{range})",
+    over_to: "({range}]",
+    over_to_under: "({range})",
+  }
+}
+
+const dashes: List<Text> = [
+  "-",
+  "\u{2010}",
+  "\u{2011}",
+  "\u{2012}",
+  "–",
+  "−",
+  "－",
+  "\u{200e}-\u{200e}",
+]
+
+test "any dash is spaced in just the ranges that start below zero, and nothing else changes" (
+  drawn: Legend,
+  places: Few,
+  scale_each_cut: Bool,
+  suffix_once: Bool,
+) {
+  cuts = with_no_empty_band(drawn.cuts(), drawn.step())
+  style = Style { phrases: ranges_with("~"), suffix: "°C", scale_each_cut, suffix_once }
+  with_tildes = bands.label(cuts, drawn.step(), style, places).map(band => band.label)
+  for dash in dashes {
+    expected = with_tildes.map(label => {
+      starts_below_zero = label.cut('~').0.contains("-")
+      label.replace("~", if starts_below_zero { " {dash} " } else { dash })
+    })
+
+    labeled = bands.label(cuts, drawn.step(), Style { ..style, phrases: ranges_with(dash) }, places)
+    expect labeled.map(band => band.label) == expected
+  }
 }

@@ -64,7 +64,8 @@ fn match_phrase(label: Str, phrase: Str, style: Style, places: Int) -> List<Numb
       rest = if goes_without { after } else { try after.strip_prefix(style.suffix) }
     }
 
-    rest = try rest.strip_prefix(words)
+    is_spaced = index < phrase.count(`{}`) and words is "-" and numbers is [low] and low.units < 0
+    rest = try rest.strip_prefix(if is_spaced { " - " } else { words })
     if ends_with_a_letter(words) and rest.starts_with(" -") { rest = rest[1..] }
   }
 
@@ -345,7 +346,8 @@ test "no range in Spanish can be read as starting higher than it does" {
 }
 
 // Finds the numbers in a label at a glance, knowing the marks and scales but none of the words or
-// units. It takes a dash for a sign unless it comes straight after a word or a number.
+// units. It takes a dash for a sign unless it comes straight after a word, or after a number that
+// has no sign of its own.
 fn numbers_at_a_glance(label: Str, style: Style, places: Int) -> List<i128> {
   var seen = List<i128>(), rest = label
   while not rest.is_empty() {
@@ -357,8 +359,10 @@ fn numbers_at_a_glance(label: Str, style: Style, places: Int) -> List<i128> {
     before = label[..label.size - rest.size]
     is_fraction =
       before.strip_suffix(".") is some(lead) and not lead.ends_with(".") and not lead.ends_with("g")
+    has_seen_a_sign = seen.any(earlier => earlier < 0)
     is_negative = before.trim_suffix("$").strip_suffix("-") is some(lead)
-      and not (ends_with_a_letter(lead) or lead.bytes.last()?.is_digit() == true)
+      and not ends_with_a_letter(lead)
+      and (has_seen_a_sign or lead.bytes.last()?.is_digit() != true)
     (number, after) = read_number(rest, style, places) else break
     if not is_fraction {
       seen.push(if is_negative { -number.units } else { number.units })
@@ -430,6 +434,17 @@ test "whatever words a phrase has, it's refused or its negative numbers read as 
   }
 
   expect misread == []
+}
+
+test "both numbers of a range with a dash keep their signs at a glance" {
+  style = Style { ..each(base_styles), prefix: each("", "$"), scale_each_cut: each(false, true) }
+  ends: List<Int> = [-20_000, -899, -5, 0, 4, 2_500]
+  for index, low in ends {
+    for high in ends[index + 1..] {
+      labeled = bands.label([:starts_at(low), :ends_at(high)], 1, style_with("-", :middle, style))
+      expect numbers_at_a_glance(labeled[1].label, style, 0) == [i128(low), i128(high)]
+    }
+  }
 }
 
 test "no phrase can write a positive number as the package writes a negative one" {
