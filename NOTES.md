@@ -10,6 +10,10 @@
   does, since "de 500 a 5 mil millones" reads as starting at 500 million. So that's written "de 500 a
   5,000,000,000". The other choice is to apply the rule for scales that combine only where both
   numbers show a scale.
+- **Should a style be refused if it has `{}-{}` for one kind of range and `{} - {}` for another?**
+  Below zero, both now write "-5 - 4". We accept it, since no rule refuses it, and those spaces could
+  never have told a reader whether 4 is included. The other choice is to ignore the spaces around a
+  dash when phrases are compared.
 
 ## Rules that must always hold
 1. Every value that my data can hold fits exactly one label, and that's the label of its real band.
@@ -23,7 +27,8 @@
    they need.
 7. My prefix, suffix and phrases never add a digit, a sign, a decimal mark or a scale to a number.
    A style that would is refused, and no style is refused without a reason that README.md gives.
-8. A negative number always reads as negative.
+8. A negative number always reads as negative, and a lone dash after one never passes for the next
+   number's sign.
 9. With `scale_each_cut`, every number that I see is exactly one of my cuts, or a band's real first
    or last value.
 10. With `scale_each_cut`, no range invites me to carry its second number's scale back to its first,
@@ -95,6 +100,8 @@
 - Zero has no scale's suffix, and a minus sign comes before the prefix, as in "-$5".
 - Where a minus sign would come straight after a letter and pass for a hyphen, it gets a space
   before it. So `U{}` gives "U18" and "U -5".
+- A range's lone dash is judged by how it looks, so "－" gets its spaces too, and they go outside any
+  invisible characters. A minus sign that isn't a dash, as in `{}▲{}`, gets none.
 - Digits are grouped in threes.
 - A style is checked before the cuts, and all of it is checked, even phrases that they don't need.
 - ".", "," and "'" always count as marks, and any hyphen, "–" or "−" (but not "—") as a minus sign,

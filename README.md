@@ -90,6 +90,11 @@ if the suffix or any phrase would follow it straight away with such letters, and
 `千` and the suffix `米²` give "5,000米²", since "5千米²" is 5 km². The rule knows no words: `平方米`,
 `元/米²` and `m²` all keep `千`, and a digit that isn't meant as a power still costs you the scale.
 
+If a phrase has nothing between its numbers but one dash (any hyphen, "–" or "−"), and a range's
+first number is negative, the dash gets a space on each side. So `{}-{}` gives "5-9" and "-5 - 4",
+since "-5-4" reads as -5 to -4. Any other words are left as they are, so `${}-${}` gives "$-5-$4".
+Give the `$` as a prefix to get "-$5 - $4".
+
 ## A scale for each cut
 By default the labels share one scale and precision, which makes them easy to compare. Set
 `scale_each_cut` if your cuts cover a wide range, or if readers should see the very numbers that you
@@ -156,8 +161,9 @@ gives what a page shows as "5km²". The rules above give their limits, and NOTES
 cases.
 
 **The text**
-- Each label is one of your phrases with its numbers filled in, lowest first. The only thing that's
-  added is a space before a minus sign that's judged to need one.
+- Each label is one of your phrases with its numbers filled in, lowest first. Only spaces are added:
+  one before a minus sign that's judged to need it, and one on each side of what's judged to be a
+  lone dash, exactly when the range's first number is negative.
 - Each number has its sign, your prefix and marks, and its scale, which zero goes without. Its
   digits are worth exactly that number, and its fraction ends in no zero that `min_places` didn't
   ask for.
@@ -207,7 +213,8 @@ cases.
 **Only tested:**
 - The judgments above. tests/styles.tests has styles to refuse and to accept, and tests/reader.tests
   tries every short run of some troublesome characters, and their look-alikes, on each side of a
-  number. tests/powers.tests tries units with powers in several scripts.
+  number. tests/powers.tests tries units with powers in several scripts, and tests/dashes.tests tries
+  each dash.
 - That the finished text can be read in only one way. tests/reader.tests parses it back in four
   sets of phrases and five units, and compares it with the cuts.
 - The choice among labels that are equally correct, such as "5 to 9" or "5 to under 10".

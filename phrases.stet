@@ -152,13 +152,24 @@ pub fn spell(wording: Wording, first: Notation, second: Notation, style: Style) 
   numbers = wording.numbers()
   var label = "", rest = phrase_for(wording, style.phrases)
   for index, number in numbers {
-    invariant label
-        + filled(rest, numbers[index..], if index == 0 { first } else { second }, second, style)
-      == label_text(wording, first, second, style)
+    invariant label + rest_filled(
+      rest,
+      numbers[index..],
+      if index == 0 { first } else { second },
+      second,
+      style,
+      index > 0 and numbers[index - 1] < 0,
+    ) == label_text(wording, first, second, style)
     invariant rest.count_occurrences(placeholder) == numbers.size - index
 
     (words, after) = rest.cut_text(placeholder)
-    label.add(words)
+    follows_a_negative = index > 0 and numbers[index - 1] < 0
+    if follows_a_negative and is_lone_dash(words) {
+      label.add(" {words} ")
+    } else {
+      label.add(words)
+    }
+
     if number < 0 and hides_a_sign(words, style) { label.add(" ") }
     label.add(write_number(number, if index == 0 { first } else { second }, style))
     label.add(if index == numbers.size - 1 { style.suffix } else { first_suffix(style) })
