@@ -274,3 +274,28 @@ test "phrases in real use are accepted" {
   expect labels(Style { phrases: Phrases { under: `<{}`, or_less: `〜{}`, or_more: `{}-` } })
     == ["<5", "5 to 9", "10-"]
 }
+
+test "a plus sign that would be a number's second sign is refused" {
+  for prefix in ["+", "+$", "＋", "$+", "C++ level "] {
+    expect labels(Style { prefix }) fails :ambiguous(part) and part == prefix
+  }
+
+  for from_to in [`+{} to +{}`, `{} to +{}`, `{}+{}`, `{} to+{}`] {
+    expect labels(with_range(from_to)) fails :ambiguous(part) and part == from_to
+  }
+
+  for over in [`+${}`, `+US${}`, `+€ {}`, `$+{}`] {
+    expect labels(Style { phrases: Phrases { over } }) fails :ambiguous(part) and part == over
+  }
+}
+
+test "a plus sign that stands apart from the start of a number is accepted" {
+  expect labels(Style { phrases: Phrases { or_more: `{}+` } })[2] == "10+"
+  for over in [`+ de {}`, `+ {}`, `+ de ${}`, `+USD {}`] {
+    expect labels(Style { phrases: Phrases { over } })[1] == "5 to 9"
+  }
+
+  expect labels(Style { suffix: " + VAT" })[1] == "5 + VAT to 9 + VAT"
+  expect labels(with_range(`{}-{}`, Style { suffix: "+" }))[1] == "5+-9+"
+  expect labels(Style { prefix: "±" })[1] == "±5 to ±9"
+}
