@@ -469,6 +469,29 @@ test "no phrase can write a positive number as the package writes a negative one
   expect accepted == []
 }
 
+const signs: List<Text> = ["", "+", "-", "$", "US$", "€ ", " ", "to"]
+
+// Whether a plus and a minus sign touch, or have no more than currencies between them, before a 7
+// or a 3.
+fn has_two_signs(label: Str) -> Bool {
+  var bare = copy label
+  for currency in ["US$", "$", "€ "] { bare = bare.replace(currency, "") }
+  ["+-7", "-+7", "+-3", "-+3"].any(number => bare.contains(number))
+}
+
+test "whatever text a style puts before a number, it's refused or the number has one sign" {
+  slot = each(Slot.prefix, Slot.opening, Slot.middle)
+  base = Style { ..each(base_styles), prefix: each("", "$") }
+  var misread = List<Text>()
+  for text in signs.flat_map(first => signs.map(second => first + second)) {
+    style = style_with(text, slot, base)
+    labeled = bands.label([:starts_at(-7), :ends_at(-3)], 1, style) catch :ambiguous(_) { continue }
+    if has_two_signs(labeled[1].label) { misread.push(labeled[1].label) }
+  }
+
+  expect misread == []
+}
+
 test "whatever a scale ends with, it's refused or a range's dash isn't read as a sign" {
   base = each(base_styles)
   var misread = List<Text>()
@@ -520,6 +543,9 @@ const look_alikes: List<(Text, Text)> = [
   ("-", "\u{2011}"),
   ("-", "\u{2012}"),
   ("-", "\u{200e}-\u{200e}"),
+  ("+", "＋"),
+  ("+", "⁺"),
+  ("+", "\u{200e}+\u{200e}"),
   (".", "．"),
   (".", "\u{61c}.\u{61c}"),
   (", ", "，"),
