@@ -107,6 +107,8 @@
 - ".", "," and "'" always count as marks, and any hyphen, "–" or "−" (but not "—") as a minus sign,
   whatever the style's own are. Digits of any script count as digits, and so do such characters as
   "²" and "½".
+- "＋" and "⁺" count as plus signs, but "±" and "➕" don't. A currency is a currency symbol, with any
+  cased letters straight before it and any spaces after it, as in "US$" and "€ ".
 - A style's marks, and the text beside its numbers, are judged by how they look. Invisible
   characters don't count, and "．", "’", "㎡" and a no-break space count as ".", "'", "m2" and a
   space. "，" counts as a comma and a space. The labels keep the caller's own characters.

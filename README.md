@@ -75,11 +75,13 @@ A prefix, a suffix or a phrase is refused if it would:
 | Put a digit beside a number, with no more than spaces or one mark between | prefix `1`, suffix `,000`, `{},{}` | suffix ` per 1,000`, `[{}, {}]` |
 | Put nothing but spaces between two numbers | `{}{}`, `{} {}` | `{} - {}` |
 | Put a minus sign or a dash before a number | prefix `-`, `{} -{}`, `-US${}` | `{}-{}`, `under-{}` |
+| Put a plus sign anywhere in the prefix, or straight before a number or its currency | prefixes `+` and `+$`, `+{} to +{}`, `+${}` | prefix `±`, suffix ` + VAT`, `{}+`, `+ de {}` |
 | Put a decimal mark before a number | prefix `.` | prefix `Rs.`, `{}..{}` |
 | Put one of the style's scales after a number | suffix `k`, unless `scales` leaves it out | suffix `kg` |
 
 Other text is taken on trust, so the suffixes `e3`, ` k` and ` million` pass, as do the phrases
-`- {}` and `-USD {}`.
+`- {}`, `+ {}`, `-USD {}` and `+USD {}`. The prefix `+` would write -5 as "-+5", and it's refused even
+if none of your numbers is negative.
 
 A scale isn't used if it would run into your unit. The suffix `m²` gives "5,000m²" and never "5km²".
 Start the suffix with a space to get "5k m²".

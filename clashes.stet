@@ -10,7 +10,7 @@ import ./style { Scale, Style, first_suffix }
 pub fn is_clear_prefix(look: Look) -> Bool {
   is_clear_before(look.prefix, look)
     and not look.prefix.contains(look.minus_sign)
-    and not look.prefix.chars.any(char => is_dash(char))
+    and not look.prefix.chars.any(char => is_dash(char) or char == '+')
 }
 
 pub fn is_clear_suffix(look: Look) -> Bool { is_clear_after(look.suffix, look) }
@@ -21,6 +21,7 @@ pub fn is_clear_phrase(phrase: Str, look: Look) -> Bool {
   (words, closing) = (rest else return true).cut_text(placeholder)
   opening = as_seen(start)
   not ends_with_a_sign(opening, look)
+    and not ends_with_a_plus(opening)
     and is_clear_before(opening + look.prefix, look)
     and (closing is none or is_clear_between(as_seen(words), look))
     and is_clear_after(look.suffix + as_seen(closing else words), look)
@@ -56,6 +57,7 @@ fn is_clear_between(words: Str, look: Look) -> Bool {
   between = look.first_suffix + words + look.prefix
   not words.is_blank()
     and (not ends_with_a_sign(words, look) or is_range_dash(words, look))
+    and not ends_with_a_plus(words)
     and is_clear_before(between, look)
     and is_clear_after(between + "0", look)  // The 0 stands for the second number.
 }
@@ -83,9 +85,23 @@ fn split_at_sign(text: Str, look: Look) -> (Str, Str)? {
   from text
 
   if split_off_sign(text, look) is some(parts) { return parts }
+  (before_symbol, before_letters) = try before_currency(text)
+  split_off_sign(before_symbol, look) else split_off_sign(before_letters, look)
+}
+
+// Unlike a dash, a plus sign is never excused for joining two words or two numbers.
+fn ends_with_a_plus(words: Str) -> Bool {
+  words.ends_with("+") or (before_currency(words) is some((_, lead)) and lead.ends_with("+"))
+}
+
+// If `text` ends with a currency, returns what's before its symbol, and what's before any letters
+// that go with that, as in "US$".
+fn before_currency(text: Str) -> (Str, Str)? {
+  from text
+
   var rest = unicode.split_suffix_where(text, char => char.is_space()).0
   if unicode.category(try rest.next_back()) is not :currency_symbol { return none }
-  split_off_sign(rest, look) else split_off_sign(unicode.split_suffix_where(rest, has_case).0, look)
+  (rest, unicode.split_suffix_where(rest, has_case).0)
 }
 
 fn split_off_sign(text: Str, look: Look) -> (Str, Str)? {

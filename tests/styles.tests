@@ -216,7 +216,7 @@ test "a unit can keep a number apart from the digits in a phrase" {
 }
 
 test "units in real use are accepted" {
-  for prefix in ["$", "US$ ", "Rs.", "kr. ", "€", "×", "+", "CO2: "] {
+  for prefix in ["$", "US$ ", "Rs.", "kr. ", "€", "×", "CO2: "] {
     expect labels(Style { prefix })[1] == "{prefix}5 to {prefix}9"
   }
 
