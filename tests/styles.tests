@@ -62,6 +62,23 @@ test "no two phrases can be the same" {
   }
 }
 
+test "no two phrases can look the same" {
+  for or_more in ["under\u{a0}\{}", "under \u{200b}\{}", `under  {}`] {
+    expect labels(Style { phrases: Phrases { or_more } }) fails :ambiguous(part) and part == or_more
+  }
+
+  expect labels(Style { phrases: Phrases { under: ` {}` } }) fails :ambiguous(` {}`)
+}
+
+test "phrases differ if one has a space where the other has none" {
+  expect labels(Style { phrases: Phrases { or_more: `under{}` } })[2] == "under10"
+}
+
+test "a phrase keeps its own spaces in a label" {
+  under = " less \u{a0}than \{} "
+  expect labels(Style { phrases: Phrases { under } })[0] == " less \u{a0}than 5 "
+}
+
 test "a prefix that would change a number is refused" {
   prefix = each(
     "1",
