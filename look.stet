@@ -30,6 +30,10 @@ pub fn looks_blank(text: Str) -> Bool { as_seen(text).is_blank() }
 
 pub fn look_alike(one: Str, other: Str) -> Bool { as_seen(one) == as_seen(other) }
 
+// What a reader can tell a phrase by. They can't count spaces, or see one at either end, or see
+// whether an accent is a character of its own.
+pub fn phrase_as_seen(phrase: Str) -> Text { unicode.words(unicode.nfc(as_seen(phrase))).join(" ") }
+
 // Drops what's invisible, such as direction marks, and puts the plain form in place of such
 // characters as "．", "㎡" and a no-break space.
 pub fn as_seen(text: Str) -> Text {

@@ -1,6 +1,7 @@
 // The words around the numbers.
 
 import ./clashes { hides_a_sign, is_lone_dash }
+import ./look { phrase_as_seen }
 import ./numerals { Notation, numeral, write_number }
 import ./problem { Problem }
 import ./style { Style, first_suffix }
@@ -211,11 +212,12 @@ pub spec fn listed(phrases: Phrases) -> [([u8], Int)] {
   ]
 }
 
-// Whether each phrase has a place for each of its numbers, and no two are the same.
+// Whether each phrase has a place for each of its numbers, and no two look the same.
 pub spec fn are_usable(phrases: Phrases) -> Bool {
   every i, entry in listed(phrases) {
-    entry.0.count_occurrences(placeholder) == entry.1
-      and every j in 0..i { listed(phrases)[j].0 != entry.0 }
+    entry.0.count_occurrences(placeholder) == entry.1 and every j in 0..i {
+      phrase_as_seen(listed(phrases)[j].0) != phrase_as_seen(entry.0)
+    }
   }
 }
 

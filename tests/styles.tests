@@ -41,22 +41,23 @@ test "each phrase is checked, whether or not the cuts need it" {
   }
 }
 
+const english: List<Text> = [
+  `any value`,
+  `{}`,
+  `under {}`,
+  `{} or less`,
+  `over {}`,
+  `{} or more`,
+  `{} to {}`,
+  `{} to under {}`,
+  `over {} to {}`,
+  `over {} and under {}`,
+]
+
 test "no two phrases can be the same" {
-  all = [
-    `any value`,
-    `{}`,
-    `under {}`,
-    `{} or less`,
-    `over {}`,
-    `{} or more`,
-    `{} to {}`,
-    `{} to under {}`,
-    `over {} to {}`,
-    `over {} and under {}`,
-  ]
   which = each(0..10)
-  for other, phrase in all {
-    if other != which and phrase.count(`{}`) == all[which].count(`{}`) {
+  for other, phrase in english {
+    if other != which and phrase.count(`{}`) == english[which].count(`{}`) {
       expect labels(with_phrase(which, _ => phrase)) fails :ambiguous(part) and part == phrase
     }
   }
@@ -68,6 +69,59 @@ test "no two phrases can look the same" {
   }
 
   expect labels(Style { phrases: Phrases { under: ` {}` } }) fails :ambiguous(` {}`)
+
+  phrases = Phrases { over: `über {}`, or_more: "u\u{308}ber \{}" }
+  expect labels(Style { phrases }) fails :ambiguous(part) and part == phrases.or_more
+}
+
+type Space = plain | no_break | narrow | wide | tab
+
+table space_for(space: Space) -> Str {
+  :plain    => " "
+  :no_break => "\u{a0}"
+  :narrow   => "\u{202f}"
+  :wide     => "\u{3000}"
+  :tab      => "\t"
+}
+
+// A change to a phrase that a reader wouldn't notice.
+type Disguise =
+  | other_space(Space)
+  | extra_space(Space)
+  | leading(Space)
+  | trailing(Space)
+  | zero_width_space
+  | direction_marks
+  | soft_hyphen
+  | wide_letter
+
+type Disguises = List<Disguise> where it.size <= 6
+
+fn disguised(phrase: Str, disguise: Disguise) -> Text {
+  match disguise {
+    :other_space(space) => phrase.replace_first(" ", space_for(space))
+    :extra_space(space) => phrase.replace(" ", " " + space_for(space))
+    :leading(space) => space_for(space) + phrase
+    :trailing(space) => phrase + space_for(space)
+    :zero_width_space => phrase.replace_first(" ", " \u{200b} ")
+    :direction_marks => "\u{2068}{phrase}\u{2069}"
+    :soft_hyphen => phrase.replace_first("e", "\u{ad}e")
+    :wide_letter => phrase.replace_first("o", "ｏ")
+  }
+}
+
+test "however a phrase is disguised, it can stand for itself and for no other" (
+  disguises: Disguises,
+) {
+  for original, phrase in english {
+    var alike = copy phrase
+    for disguise in disguises { alike = disguised(alike, disguise) }
+    for which, replaced in english {
+      if replaced.count(`{}`) == phrase.count(`{}`) {
+        expect is_accepted(with_phrase(which, _ => alike)) == (which == original)
+      }
+    }
+  }
 }
 
 test "phrases differ if one has a space where the other has none" {
