@@ -26,7 +26,8 @@
 6. Unless I set `scale_each_cut`, all labels share one scale, and have no more decimal places than
    they need.
 7. My prefix, suffix and phrases never add a digit, a sign, a decimal mark or a scale to a number.
-   A style that would is refused, and no style is refused without a reason that README.md gives.
+   A style that would is refused, as is one with two phrases that look the same. No style is refused
+   without a reason that README.md gives.
 8. A negative number always reads as negative, and a lone dash after one never passes for the next
    number's sign.
 9. With `scale_each_cut`, every number that I see is exactly one of my cuts, or a band's real first
@@ -112,6 +113,8 @@
 - A style's marks, and the text beside its numbers, are judged by how they look. Invisible
   characters don't count, and "．", "’", "㎡" and a no-break space count as ".", "'", "m2" and a
   space. "，" counts as a comma and a space. The labels keep the caller's own characters.
+- Phrases are compared by that same look, and the failure names the later of the two. There a tab or
+  a line break counts as a space, and "ü" is the same whether it's one character or two.
 - A dot or a hyphen may come between a letter and a number, as in "Rs.5", but not after a Chinese,
   Japanese or Korean letter. A minus sign that isn't also a hyphen, such as "−" or "▲", may not. A
   prefix can have no minus sign anywhere.

@@ -44,7 +44,7 @@ and leave out the first band.
 | `:out_of_order(index)` | This cut is lower than the one before it. |
 | `:step_not_positive` | The step is 0 or less. |
 | `:bad_phrase(text)` | A phrase has the wrong number of `{}`. |
-| `:ambiguous(text)` | Two phrases are the same. Or a mark or a scale's suffix is repeated, has a digit or is blank. The group separator may be blank. Or a prefix, a suffix or a phrase would change how a number reads (see below). |
+| `:ambiguous(text)` | Two phrases look the same. Or a mark or a scale's suffix is repeated, has a digit or is blank. The group separator may be blank. Or a prefix, a suffix or a phrase would change how a number reads (see below). |
 
 ## Style
 | Field | Default | What it's for |
@@ -67,6 +67,10 @@ default does, which the package can't check. To translate them, set all ten, sin
 | `over` | `over {}` | `over_to` | `over {} to {}` |
 | `or_more` | `{} or more` | `over_to_under` | `over {} and under {}` |
 | `only` | `{}` | `any_value` | `any value`, for no cuts |
+
+Two phrases are refused if they look the same. Invisible characters and spaces at either end don't
+count, a run of spaces counts as one, and such forms as a no-break space or a wide letter count as the
+plain one. Letters of different scripts are never the same, so a Cyrillic "о" can pass for an "o".
 
 A prefix, a suffix or a phrase is refused if it would:
 
@@ -203,7 +207,7 @@ cases.
 - It succeeds exactly when the style is accepted, the step is positive and every band can hold a
   value.
 - A style is refused exactly when one of these is true:
-  - A phrase has the wrong number of `{}`, or is an exact copy of another.
+  - A phrase has the wrong number of `{}`, or is judged to look like another.
   - A mark or a scale's suffix is judged to have a digit, to look like another or to look blank. The
     group separator may be blank.
   - The prefix, the suffix or a phrase is judged to change how a number reads, as in the table under

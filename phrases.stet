@@ -80,7 +80,7 @@ pub proof fn the_suffix_follows_the_last_number(
   second: Notation,
   style: Style,
 ) {
-  require are_usable(style.phrases)
+  require have_their_places(style.phrases)
   claim if wording.numbers().last() is some(last) {
     label_text(wording, first, second, style).ends_with(
       numeral(last, if wording.numbers().size == 1 { first } else { second }, style)
@@ -137,7 +137,7 @@ pub proof fn only_a_range_loses_a_suffix(
   second: Notation,
   style: Style,
 ) {
-  require are_usable(style.phrases)
+  require have_their_places(style.phrases)
 
   spec off = label_text(wording, first, second, Style { ..style, suffix_once: false })
   spec on = label_text(wording, first, second, Style { ..style, suffix_once: true })
@@ -147,7 +147,7 @@ pub proof fn only_a_range_loses_a_suffix(
 
 // Returns the label for a wording. Its first or only number is in the `first` notation.
 pub fn spell(wording: Wording, first: Notation, second: Notation, style: Style) -> Text {
-  proved require are_usable(style.phrases)
+  proved require have_their_places(style.phrases)
   claim result == label_text(wording, first, second, style)
 
   numbers = wording.numbers()
@@ -212,10 +212,15 @@ pub spec fn listed(phrases: Phrases) -> [([u8], Int)] {
   ]
 }
 
-// Whether each phrase has a place for each of its numbers, and no two look the same.
+// Whether each phrase has a place for each of its numbers.
+spec fn have_their_places(phrases: Phrases) -> Bool {
+  every entry in listed(phrases) { entry.0.count_occurrences(placeholder) == entry.1 }
+}
+
+// Whether the phrases can be filled in, and no two look the same.
 pub spec fn are_usable(phrases: Phrases) -> Bool {
-  every i, entry in listed(phrases) {
-    entry.0.count_occurrences(placeholder) == entry.1 and every j in 0..i {
+  have_their_places(phrases) and every i, entry in listed(phrases) {
+    every j in 0..i {
       phrase_as_seen(listed(phrases)[j].0) != phrase_as_seen(entry.0)
     }
   }
@@ -226,12 +231,11 @@ pub fn check_phrases(phrases: Phrases) fails Problem {
   claim succeeds == are_usable(phrases)
   claim succeeds or fails :bad_phrase(_) or fails :ambiguous(_)
 
+  seen = every_kind.map(wording => phrase_as_seen(phrase_for(wording, phrases)))
   for index, wording in every_kind {
     phrase = phrase_for(wording, phrases)
     if phrase.count(placeholder) != wording.numbers().size { fail :bad_phrase(phrase) }
-    if every_kind[..index].any(earlier => phrase_for(earlier, phrases) == phrase) {
-      fail :ambiguous(phrase)
-    }
+    if seen[..index].has(seen[index]) { fail :ambiguous(phrase) }
   }
 }
 
