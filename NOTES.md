@@ -1,11 +1,6 @@
 # Notes
 
 ## Open questions about the spec
-- **With `suffix_once`, what if only the suffix kept a range's first number apart from the phrase?**
-  Rules 3 and 7 still have to hold, so we judge the range as it's now written. `{},{}` with the
-  suffix `%` is refused, since "5%,9%" would become "5,9%". `{}to{}` with the suffix ` kg` gets no
-  scale, since it would give "5kto9k kg". The other choice is to keep both suffixes in such a
-  phrase.
 - **Does a first number with no scale "show a different scale" from its second?** We say that it
   does, since "de 500 a 5 mil millones" reads as starting at 500 million. So that's written "de 500 a
   5,000,000,000". The other choice is to apply the rule for scales that combine only where both
@@ -56,6 +51,16 @@
 - With `scale_each_cut`, `min_places` doesn't pad a zero that's written at a cut's scale, as in
   "-$5k to $0". A cut at zero has no scale, and is "$0.00".
 - The rule against a borrowed scale applies to negative numbers too, if they show no scale.
+- With `suffix_once`, a range's words are judged as they're written. `{},{}` with the suffix `%` is
+  refused, since "5%,9%" would become "5,9%". `{}to{}` with the suffix ` kg` gets no scale, since it
+  would give "5kto9k kg".
+- `suffix_once` drops even a suffix that's part of the number, so `e3` gives "5 to 9e3".
+- Money is rounded like any other number, so a step of 0.25 can give "$1.2 or more". A `min_places`
+  of 2 avoids that.
+- A phrase that the caller doesn't set stays in English, with no warning.
+- A style is judged as plain text, so markup can hide a unit from the checks.
+- Some harmless styles are refused, such as `{}%–{}%`, the prefixes `B/.` and `z-score `, and the
+  suffix `조각` with the scale `조`.
 
 ### With a shared scale, which is the default
 - All the numbers are rounded to one precision, and each then drops its trailing zeros.

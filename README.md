@@ -25,8 +25,9 @@ demo/main.stet has more, including German phrases and an empty band.
 
 ## Calling it
 `label(cuts, step, style, places)` takes Ints, and `label_decimals(cuts, step, style)` takes any
-Decimal. Convert a float with the Decimal's `from_float`, rounding by `:ceiling` for `:starts_at`
-and by `:floor` for `:ends_at`. Rounding a cut to the nearest could move a value across it.
+Decimal that has no `where` clause. Convert a float with the Decimal's `from_float`, rounding by
+`:ceiling` for `:starts_at` and by `:floor` for `:ends_at`. Rounding a cut to the nearest could move
+a value across it.
 
 - **`cuts`** go from low to high. A value of exactly 5 is in the band above `:starts_at(5)`, and in
   the band below `:ends_at(5)`. For a band of just 5, give both, in that order.

@@ -1,4 +1,6 @@
 # Reviews
+The bug below has been fixed, and the owner has settled all the questions. README.md and NOTES.md say
+what holds today.
 
 ## 2027-01-09, of a8b79b2
 
