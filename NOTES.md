@@ -1,15 +1,5 @@
 # Notes
 
-## Open questions about the spec
-- **Does a first number with no scale "show a different scale" from its second?** We say that it
-  does, since "de 500 a 5 mil millones" reads as starting at 500 million. So that's written "de 500 a
-  5,000,000,000". The other choice is to apply the rule for scales that combine only where both
-  numbers show a scale.
-- **Should a style be refused if it has `{}-{}` for one kind of range and `{} - {}` for another?**
-  Below zero, both now write "-5 - 4". We accept it, since no rule refuses it, and those spaces could
-  never have told a reader whether 4 is included. The other choice is to ignore the spaces around a
-  dash when phrases are compared.
-
 ## Rules that must always hold
 1. Every value that my data can hold fits exactly one label, and that's the label of its real band.
 2. No number at all fits two labels, so I never see "5 to 10" beside "10 to 15".
@@ -20,9 +10,10 @@
    labeled with just that value.
 6. Unless I set `scale_each_cut`, all labels share one scale, and have no more decimal places than
    they need.
-7. My prefix, suffix and phrases never add a digit, a sign, a decimal mark or a scale to a number.
-   A style that would is refused, as is one with two phrases that look the same. No style is refused
-   without a reason that README.md gives.
+7. My style is refused if its prefix, its suffix or a phrase would add a digit, a sign, a decimal
+   mark or a scale to a number in one of the ways that README.md lists, or if two of its phrases look
+   the same. Other text, such as `e3` or `-USD {}`, is taken on trust. No style is refused without a
+   reason that README.md gives.
 8. A negative number always reads as negative, and a lone dash after one never passes for the next
    number's sign.
 9. With `scale_each_cut`, every number that I see is exactly one of my cuts, or a band's real first
@@ -51,6 +42,10 @@
 - With `scale_each_cut`, `min_places` doesn't pad a zero that's written at a cut's scale, as in
   "-$5k to $0". A cut at zero has no scale, and is "$0.00".
 - The rule against a borrowed scale applies to negative numbers too, if they show no scale.
+- A first number with no scale does show a different scale from a second that has one. So we write
+  "de 500 a 5,000,000,000", and not "de 500 a 5 mil millones".
+- A style may have `{}-{}` for one kind of range and `{} - {}` for another, though below zero both
+  write "-5 - 4".
 - With `suffix_once`, a range's words are judged as they're written. `{},{}` with the suffix `%` is
   refused, since "5%,9%" would become "5,9%". `{}to{}` with the suffix ` kg` gets no scale, since it
   would give "5kto9k kg".
