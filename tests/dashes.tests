@@ -2,7 +2,7 @@
 // given lowest first, with | between them.
 
 import bands { Phrases, Style }
-import ./round_cuts { Few, Legend, with_no_empty_band }
+import ./helpers/drawn_cuts { Few, DrawnCuts, with_no_empty_band }
 
 fn legend(starts: [Int], from_to: Str, style: Style = Style {}) -> Text {
   bands.label(starts.map(at => :starts_at(at)), 1, Style { ..style, phrases: Phrases { from_to } })
@@ -52,7 +52,7 @@ const dashes: List<Text> = [
 ]
 
 test "any dash is spaced in just the ranges that start below zero, and nothing else changes" (
-  drawn: Legend,
+  drawn: DrawnCuts,
   places: Few,
   scale_each_cut: Bool,
   suffix_once: Bool,

@@ -1,7 +1,7 @@
 // Compares `label_decimals` with `label`, whose text the other tests read back.
 
 import bands { Band, Cut, Places, Style }
-import ./round_cuts { Few, Legend, position, with_no_empty_band }
+import ./helpers/drawn_cuts { Few, DrawnCuts, position, with_no_empty_band }
 
 type Whole = Decimal(0)
 type Mills = Decimal(3)
@@ -31,11 +31,11 @@ fn check_types(cuts: [Cut<Int>], step: Int, style: Style) {
   }
 }
 
-test "decimals are labeled as their units are" (legend: Legend, min_places: Few) {
-  cuts = with_no_empty_band(legend.cuts(), legend.step())
+test "decimals are labeled as their units are" (drawn: DrawnCuts, min_places: Few) {
+  cuts = with_no_empty_band(drawn.cuts(), drawn.step())
   dollars = Style { prefix: "$", min_places }
-  check_types(cuts, legend.step(), dollars)
-  check_types(cuts, legend.step(), Style { ..dollars, suffix: " a year", suffix_once: true })
+  check_types(cuts, drawn.step(), dollars)
+  check_types(cuts, drawn.step(), Style { ..dollars, suffix: " a year", suffix_once: true })
 }
 
 test "decimals are refused as their units are" (cuts: List<Cut<Int>>, step: Int, suffix: Text) {

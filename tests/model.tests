@@ -3,7 +3,7 @@
 // other code with the package.
 
 import bands { Band, Cut, Scale, Style }
-import ./round_cuts { Few, Legend, cut_at, position, with_no_empty_band }
+import ./helpers/drawn_cuts { Few, DrawnCuts, cut_at, position, with_no_empty_band }
 
 // The labels at one scale, the numbers that they name, and the unit that those were rounded to.
 data Draft { labels: List<Text>, numbers: List<Int>, digits: Int, unit: Int }
@@ -222,21 +222,21 @@ fn check_own_scales(unsorted: [Cut<Int>], step: Int, style: Style, places: Few) 
     == own_scale_labels(Request { cuts, ends: labeled, places, style })
 }
 
-fn check_against_model(legend: Legend, style: Style, places: Few) {
-  cuts = with_no_empty_band(legend.cuts(), legend.step())
-  labeled = bands.label(cuts, legend.step(), style, places)
+fn check_against_model(drawn: DrawnCuts, style: Style, places: Few) {
+  cuts = with_no_empty_band(drawn.cuts(), drawn.step())
+  labeled = bands.label(cuts, drawn.step(), style, places)
   expect labeled.map(band => band.label)
     == model_labels(Request { cuts, ends: labeled, places, style })
-  check_own_scales(cuts, legend.step(), style, places)
+  check_own_scales(cuts, drawn.step(), style, places)
 }
 
-test "the labels are the model's" (legend: Legend, places: Few, min_places: Few) {
-  check_against_model(legend, Style { min_places }, places)
+test "the labels are the model's" (drawn: DrawnCuts, places: Few, min_places: Few) {
+  check_against_model(drawn, Style { min_places }, places)
 }
 
-test "the suffixes are where the model puts them" (legend: Legend, places: Few, min_places: Few) {
+test "the suffixes are where the model puts them" (drawn: DrawnCuts, places: Few, min_places: Few) {
   for suffix_once in [false, true] {
-    check_against_model(legend, Style { suffix: " kg", suffix_once, min_places }, places)
+    check_against_model(drawn, Style { suffix: " kg", suffix_once, min_places }, places)
   }
 }
 
@@ -245,27 +245,27 @@ type SomeScales = List<ScaleZeros> where it.size <= 8
 
 // These are in any order, and are often close enough to tie.
 test "the scale is the model's, whichever are offered" (
-  legend: Legend,
+  drawn: DrawnCuts,
   offered: SomeScales,
   places: Few,
   min_places: Few,
 ) {
   scales =
     List.filled_by(offered.size, i => Scale { zeros: offered[i], suffix: "abcdefgh"[i..i + 1] })
-  check_against_model(legend, Style { scales, min_places }, places)
+  check_against_model(drawn, Style { scales, min_places }, places)
 }
 
 // Many of these end with another, as " mil millones" does with " millones".
 const combining_names: List<Text> = ["a", "ba", "b", "ab", "aba", "c", "ca", "bb"]
 
 test "the labels are the model's where scales combine" (
-  legend: Legend,
+  drawn: DrawnCuts,
   offered: SomeScales,
   places: Few,
 ) {
   scales =
     List.filled_by(offered.size, i => Scale { zeros: offered[i], suffix: combining_names[i] })
-  check_against_model(legend, Style { scales }, places)
+  check_against_model(drawn, Style { scales }, places)
 }
 
 // These are at and around the points where a cut gains or loses a scale.

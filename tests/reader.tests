@@ -2,7 +2,7 @@
 // here shares code with the package.
 
 import bands { Band, Cut, Phrases, Places, Scale, Style }
-import ./round_cuts { Few, Legend, cut_at, in_order, position }
+import ./helpers/drawn_cuts { Few, DrawnCuts, cut_at, in_order, position }
 
 // What a label says, in half units of the data. An end that's left out moves in by one half.
 data Reading { low: i128?, high: i128?, numbers: List<Number> }
@@ -213,8 +213,8 @@ type Step = Int where it > 0
 // The model is slow on long lists.
 type AnyCuts = List<Cut<Int>> where it.size <= 8
 
-test "round cuts read back as their bands" (legend: Legend, places: Few, min_places: Few) {
-  check_and_mend(legend.cuts(), legend.step(), Style { min_places }, places)
+test "round cuts read back as their bands" (drawn: DrawnCuts, places: Few, min_places: Few) {
+  check_and_mend(drawn.cuts(), drawn.step(), Style { min_places }, places)
 }
 
 type Locale = english | german | japanese | intervals
@@ -301,7 +301,7 @@ test "the default style is the one in README.md" {
 }
 
 test "labels in other languages and units read back as their bands" (
-  legend: Legend,
+  drawn: DrawnCuts,
   locale: Locale,
   unit: Unit,
   places: Few,
@@ -309,7 +309,7 @@ test "labels in other languages and units read back as their bands" (
 ) {
   for suffix_once in [false, true] {
     style = Style { ..style_for(locale, unit), min_places, suffix_once }
-    check_and_mend(legend.cuts(), legend.step(), style, places)
+    check_and_mend(drawn.cuts(), drawn.step(), style, places)
   }
 }
 

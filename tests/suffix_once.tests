@@ -2,7 +2,7 @@
 // between them.
 
 import bands { Band, Cut, Phrases, Style }
-import ./round_cuts { Few, Legend, with_no_empty_band }
+import ./helpers/drawn_cuts { Few, DrawnCuts, with_no_empty_band }
 
 type Tenths = Decimal(1)
 type Hundredths = Decimal(2)
@@ -145,7 +145,7 @@ fn expect_no_change(cuts: [Cut<Int>], step: Int, style: Style, places: Few) {
   expect bands.label(cuts, step, on, places) == expected
 }
 
-test "with no suffix, the option changes no answer" (drawn: Legend, style: Style, places: Few) {
+test "with no suffix, the option changes no answer" (drawn: DrawnCuts, style: Style, places: Few) {
   cuts = with_no_empty_band(drawn.cuts(), drawn.step())
   expect_no_change(cuts, drawn.step(), Style { ..style, suffix: "" }, places)
 

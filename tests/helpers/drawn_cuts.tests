@@ -14,16 +14,22 @@ data RoundCut { leading: Leading, extra_zeros: Few, nudge: Nudge, is_start: Bool
 // The models are slow on long lists.
 type RoundCuts = List<RoundCut> where it.size <= 8
 
-pub type Legend { drawn: RoundCuts, zeros: Zeros, step_digits: StepDigits, step_zeros: Zeros }
+// Some cuts, and a step to go with them.
+pub type DrawnCuts {
+  round_cuts: RoundCuts,
+  zeros: Zeros,
+  step_digits: StepDigits,
+  step_zeros: Zeros,
+}
 
 // These are in no order.
-pub fn Legend.cuts(self) -> List<Cut<Int>> {
-  @drawn.map(
+pub fn DrawnCuts.cuts(self) -> List<Cut<Int>> {
+  @round_cuts.map(
     cut => cut_at(cut.leading * 10.pow(@zeros + cut.extra_zeros) + cut.nudge, cut.is_start)
   )
 }
 
-pub fn Legend.step(self) -> Int { @step_digits * 10.pow(min(@step_zeros, @zeros)) }
+pub fn DrawnCuts.step(self) -> Int { @step_digits * 10.pow(min(@step_zeros, @zeros)) }
 
 pub fn cut_at(at: Int, is_start: Bool) -> Cut<Int> {
   if is_start { :starts_at(at) } else { :ends_at(at) }
