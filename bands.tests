@@ -1,12 +1,6 @@
-fn labels(cuts: [Cut<Int>], step: Int = 1, style: Style = Style {}) -> List<Text> {
-  label(cuts, step, style).map(band => band.label)
-}
+import ./tests/helpers/legends { decimal_labels, labels, starting_at }
 
 type Amount = Decimal(3)
-
-fn decimal_labels(cuts: [Cut<Amount>], step: Amount, style: Style = Style {}) -> List<Text> {
-  label_decimals(cuts, step, style).map(band => band.label)
-}
 
 test "each band has a label, and its first and last values" {
   expect label([:starts_at(5), :starts_at(10)], step: 1) == [
@@ -59,13 +53,13 @@ test "each of the ten phrases is the caller's" {
   }
 
   style = Style { phrases }
-  expect decimal_labels([], 0.1, style) == ["all"]
-  expect decimal_labels(
+  expect decimal_labels<Amount>([], 0.1, style) == ["all"]
+  expect decimal_labels<Amount>(
     [:starts_at(1), :starts_at(2), :ends_at(3), :ends_at(4), :starts_at(5)],
     0.1,
     style,
   ) == ["<1", "[1; 2)", "[2; 3]", "(3; 4]", "(4; 5)", "≥5"]
-  expect decimal_labels([:ends_at(1), :ends_at(2)], 1, style) == ["≤1", "=2", ">2"]
+  expect decimal_labels<Amount>([:ends_at(1), :ends_at(2)], 1, style) == ["≤1", "=2", ">2"]
 }
 
 test "a minus sign is kept apart from a letter, where it would pass for a hyphen" {
@@ -117,33 +111,33 @@ test "a float that's rounded as README.md says moves no value across its cut" {
 }
 
 test "the wording changes if that saves decimal places" {
-  expect decimal_labels([:ends_at(5), :ends_at(10)], 0.01)
+  expect decimal_labels<Amount>([:ends_at(5), :ends_at(10)], 0.01)
     == ["5 or less", "over 5 to 10", "over 10"]
-  expect decimal_labels([:ends_at(-1), :starts_at(1)], 0.01)
+  expect decimal_labels<Amount>([:ends_at(-1), :starts_at(1)], 0.01)
     == ["-1 or less", "over -1 and under 1", "1 or more"]
-  expect decimal_labels([:ends_at(4.99), :ends_at(9.99)], 0.01)
+  expect decimal_labels<Amount>([:ends_at(4.99), :ends_at(9.99)], 0.01)
     == ["under 5", "5 to under 10", "10 or more"]
 }
 
 test "a range names its last value if that takes no more places" {
-  expect decimal_labels([:starts_at(18.5), :starts_at(25)], 0.1)
+  expect decimal_labels<Amount>([:starts_at(18.5), :starts_at(25)], 0.1)
     == ["under 18.5", "18.5 to 24.9", "25 or more"]
 }
 
 test "a number is only shortened within the gap between two values" {
   cuts: List<Cut<Amount>> = [:starts_at(1.375), :starts_at(2.75)]
-  expect decimal_labels(cuts, 0.125) == ["under 1.3", "1.3 to under 2.7", "2.7 or more"]
-  expect decimal_labels(cuts, 0.001) == ["under 1.375", "1.375 to 2.749", "2.75 or more"]
+  expect decimal_labels<Amount>(cuts, 0.125) == ["under 1.3", "1.3 to under 2.7", "2.7 or more"]
+  expect decimal_labels<Amount>(cuts, 0.001) == ["under 1.375", "1.375 to 2.749", "2.75 or more"]
 }
 
 test "a single value keeps all its digits" {
-  expect decimal_labels([:starts_at(0.125), :ends_at(0.125)], 0.125)
+  expect decimal_labels<Amount>([:starts_at(0.125), :ends_at(0.125)], 0.125)
     == ["under 0.125", "0.125", "over 0.125"]
 }
 
 test "prices can always show their cents" {
   style = Style { prefix: "$", min_places: 2 }
-  expect label([:starts_at(250), :starts_at(1_000)], 1, style, places: 2).map(band => band.label)
+  expect labels([:starts_at(250), :starts_at(1_000)], 1, style, places: 2)
     == ["under $2.50", "$2.50 to $9.99", "$10.00 or more"]
 }
 
@@ -154,8 +148,6 @@ test "marks that would change how a number reads are refused" {
   expect labels([], 1, Style { group_separator: "0" }) fails :ambiguous("0")
   expect labels([:starts_at(1_234)], 1, Style { group_separator: " " })[0] == "under 1 234"
 }
-
-fn starting_at(positions: [Int]) -> List<Cut<Int>> { positions.map(at => :starts_at(at)) }
 
 test "large numbers share the scale that takes the fewest digits" {
   expect labels(starting_at([25_000, 50_000])) == ["under 25k", "25k to under 50k", "50k or more"]

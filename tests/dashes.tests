@@ -3,30 +3,28 @@
 
 import bands { Phrases, Style }
 import ./helpers/drawn_cuts { Few, DrawnCuts, with_no_empty_band }
-
-fn legend(starts: [Int], from_to: Str, style: Style = Style {}) -> Text {
-  bands.label(starts.map(at => :starts_at(at)), 1, Style { ..style, phrases: Phrases { from_to } })
-    .map(band => band.label)
-    .join(" | ")
-}
+import ./helpers/legends { labels, legend, starting_at, with_range }
 
 test "a range's dash gets a space on each side if its first number is negative" {
-  expect legend([-10, -5, 5, 10], `{}-{}`, Style { scale_each_cut: each(false, true) })
+  style = with_range(`{}-{}`, Style { scale_each_cut: each(false, true) })
+  expect legend(starting_at([-10, -5, 5, 10]), 1, style)
     == "under -10 | -10 - -6 | -5 - 4 | 5-9 | 10 or more"
 }
 
 test "the spaces come between the dash and a unit" {
-  celsius = Style { minus_sign: "−", suffix: "°C" }
-  expect legend([-5, 0, 5], `{}–{}`, Style { ..celsius, suffix_once: true })
+  celsius = with_range(`{}–{}`, Style { minus_sign: "−", suffix: "°C" })
+  expect legend(starting_at([-5, 0, 5]), 1, Style { ..celsius, suffix_once: true })
     == "under −5°C | −5 – −1°C | 0–4°C | 5°C or more"
-  expect legend([-5, 5], `{}–{}`, celsius) == "under −5°C | −5°C – 4°C | 5°C or more"
-  expect legend([-5, 5], `{}-{}`, Style { prefix: "$" }) == "under -$5 | -$5 - $4 | $5 or more"
+  expect legend(starting_at([-5, 5]), 1, celsius) == "under −5°C | −5°C – 4°C | 5°C or more"
+
+  dollars = with_range(`{}-{}`, Style { prefix: "$" })
+  expect legend(starting_at([-5, 5]), 1, dollars) == "under -$5 | -$5 - $4 | $5 or more"
 }
 
 test "anything but a lone dash is left as it is" {
   words = each(" - ", "- ", "—", "~", "..", "%–%", "kg-")
   from_to = `{}` + words + `{}`
-  expect legend([-5, 5], from_to) == "under -5 | -5{words}4 | 5 or more"
+  expect legend(starting_at([-5, 5]), 1, with_range(from_to)) == "under -5 | -5{words}4 | 5 or more"
 }
 
 // All four kinds of range, with only `words` between their numbers.
@@ -59,14 +57,14 @@ test "any dash is spaced in just the ranges that start below zero, and nothing e
 ) {
   cuts = with_no_empty_band(drawn.cuts(), drawn.step())
   style = Style { phrases: ranges_with("~"), suffix: "°C", scale_each_cut, suffix_once }
-  with_tildes = bands.label(cuts, drawn.step(), style, places).map(band => band.label)
+  with_tildes = labels(cuts, drawn.step(), style, places)
   for dash in dashes {
     expected = with_tildes.map(label => {
       starts_below_zero = label.cut('~').0.contains("-")
       label.replace("~", if starts_below_zero { " {dash} " } else { dash })
     })
 
-    labeled = bands.label(cuts, drawn.step(), Style { ..style, phrases: ranges_with(dash) }, places)
-    expect labeled.map(band => band.label) == expected
+    dashed = Style { ..style, phrases: ranges_with(dash) }
+    expect labels(cuts, drawn.step(), dashed, places) == expected
   }
 }

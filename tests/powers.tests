@@ -1,14 +1,13 @@
 // A scale that touches a unit with a power is raised along with it, so "5千米²" is 5 km². Labels
 // are given lowest first, with | between them.
 
-import bands { Phrases, Scale, Style }
+import bands { Cut, Phrases, Scale, Style }
+import ./helpers/legends { legend }
 
 const chinese: List<Scale> = [Scale { zeros: 3, suffix: "千" }, Scale { zeros: 4, suffix: "万" }]
 const japanese: List<Scale> = [Scale { zeros: 3, suffix: "キロ" }]
 
-fn legend(style: Style) -> Text {
-  bands.label([:starts_at(5_000), :starts_at(8_000)], 1, style).map(band => band.label).join(" | ")
-}
+const cuts: List<Cut<Int>> = [:starts_at(5_000), :starts_at(8_000)]
 
 test "a scale is left off a unit with a power" {
   scale_each_cut = each(false, true)
@@ -19,14 +18,14 @@ test "a scale is left off a unit with a power" {
     (chinese, "米⁻¹"),
     (japanese, "メートル²"),
   ] {
-    expect legend(Style { scales, suffix, scale_each_cut })
+    expect legend(cuts, 1, Style { scales, suffix, scale_each_cut })
       == "under 5,000{suffix} | 5,000{suffix} to 7,999{suffix} | 8,000{suffix} or more"
   }
 }
 
 test "a scale is kept if the letters that it touches have no power" {
   suffix = each("平方米", "元/米²", "m²")
-  expect legend(Style { scales: chinese, suffix, scale_each_cut: each(false, true) })
+  expect legend(cuts, 1, Style { scales: chinese, suffix, scale_each_cut: each(false, true) })
     == "under 5千{suffix} | 5千{suffix} to under 8千{suffix} | 8千{suffix} or more"
 }
 
@@ -34,7 +33,8 @@ test "a label's own numbers aren't powers" {
   style = Style { scales: chinese, suffix: "米", scale_each_cut: each(false, true) }
   for words in ["到", "-", "^"] {
     phrases = Phrases { from_to_under: `{}` + words + `{}` }
-    expect legend(Style { ..style, phrases }) == "under 5千米 | 5千米{words}8千米 | 8千米 or more"
+    expect legend(cuts, 1, Style { ..style, phrases })
+      == "under 5千米 | 5千米{words}8千米 | 8千米 or more"
   }
 }
 
@@ -96,11 +96,15 @@ test "wherever a unit and its power are written, no scale is raised along with t
 
   for unit in units {
     for power in powers {
-      for style in styles_with(unit + power, base) { expect not legend(style).contains(scale) }
+      for style in styles_with(unit + power, base) {
+        expect not legend(cuts, 1, style).contains(scale)
+      }
     }
 
     for ending in other_endings {
-      for style in styles_with(unit + ending, base) { expect legend(style).contains(scale) }
+      for style in styles_with(unit + ending, base) {
+        expect legend(cuts, 1, style).contains(scale)
+      }
     }
   }
 }
@@ -108,11 +112,11 @@ test "wherever a unit and its power are written, no scale is raised along with t
 test "a scale that doesn't end in a letter stands apart from a unit with a power" {
   scale = each("千 ", " тыс.")
   style = Style { scales: [Scale { zeros: 3, suffix: scale }], suffix: "米²" }
-  expect legend(style).starts_with("under 5{scale}米²")
+  expect legend(cuts, 1, style).starts_with("under 5{scale}米²")
 }
 
 test "a scale that's left out makes way for another" {
   scales = chinese + [Scale { zeros: 3, suffix: "k " }]
   style = Style { scales, suffix: "米²", scale_each_cut: each(false, true) }
-  expect legend(style).starts_with("under 5k 米²")
+  expect legend(cuts, 1, style).starts_with("under 5k 米²")
 }

@@ -1,14 +1,10 @@
 // Which styles are refused, and that those in real use aren't.
 
 import bands { Phrases, Scale, Style }
+import ./helpers/legends { labels, starting_at, with_range }
 
-fn labels(style: Style) -> List<Text> {
-  bands.label([:starts_at(5), :starts_at(10)], 1, style).map(band => band.label)
-}
-
-fn with_range(from_to: Str, style: Style = Style {}) -> Style {
-  Style { ..style, phrases: Phrases { from_to } }
-}
+// Returns the labels for bands that start at 5 and 10.
+fn sample_labels(style: Style) -> List<Text> { labels(starting_at([5, 10]), 1, style) }
 
 // The default style, with one phrase rewritten.
 fn with_phrase(which: Int, rewrite: fn(Str) -> Text) -> Style {
@@ -32,12 +28,14 @@ fn with_phrase(which: Int, rewrite: fn(Str) -> Text) -> Style {
 
 test "each phrase is checked, whether or not the cuts need it" {
   which = each(0..10)
-  expect labels(with_phrase(which, phrase => phrase + ` or {}`)) fails :bad_phrase(_)
+  expect sample_labels(with_phrase(which, phrase => phrase + ` or {}`)) fails :bad_phrase(_)
   if which > 0 {
-    expect labels(
+    expect sample_labels(
       with_phrase(which, phrase => phrase.replace_first(`{}`, "some"))
     ) fails :bad_phrase(_)
-    expect labels(with_phrase(which, phrase => phrase.replace(`{}`, `1{}`))) fails :ambiguous(_)
+    expect sample_labels(
+      with_phrase(which, phrase => phrase.replace(`{}`, `1{}`))
+    ) fails :ambiguous(_)
   }
 }
 
@@ -58,20 +56,22 @@ test "no two phrases can be the same" {
   which = each(0..10)
   for other, phrase in english {
     if other != which and phrase.count(`{}`) == english[which].count(`{}`) {
-      expect labels(with_phrase(which, _ => phrase)) fails :ambiguous(part) and part == phrase
+      expect sample_labels(with_phrase(which, _ => phrase)) fails :ambiguous(part)
+        and part == phrase
     }
   }
 }
 
 test "no two phrases can look the same" {
   for or_more in ["under\u{a0}\{}", "under \u{200b}\{}", `under  {}`] {
-    expect labels(Style { phrases: Phrases { or_more } }) fails :ambiguous(part) and part == or_more
+    expect sample_labels(Style { phrases: Phrases { or_more } }) fails :ambiguous(part)
+      and part == or_more
   }
 
-  expect labels(Style { phrases: Phrases { under: ` {}` } }) fails :ambiguous(` {}`)
+  expect sample_labels(Style { phrases: Phrases { under: ` {}` } }) fails :ambiguous(` {}`)
 
   phrases = Phrases { over: `über {}`, or_more: "u\u{308}ber \{}" }
-  expect labels(Style { phrases }) fails :ambiguous(part) and part == phrases.or_more
+  expect sample_labels(Style { phrases }) fails :ambiguous(part) and part == phrases.or_more
 }
 
 type Space = plain | no_break | narrow | wide | tab
@@ -125,12 +125,12 @@ test "however a phrase is disguised, it can stand for itself and for no other" (
 }
 
 test "phrases differ if one has a space where the other has none" {
-  expect labels(Style { phrases: Phrases { or_more: `under{}` } })[2] == "under10"
+  expect sample_labels(Style { phrases: Phrases { or_more: `under{}` } })[2] == "under10"
 }
 
 test "a phrase keeps its own spaces in a label" {
   under = " less \u{a0}than \{} "
-  expect labels(Style { phrases: Phrases { under } })[0] == " less \u{a0}than 5 "
+  expect sample_labels(Style { phrases: Phrases { under } })[0] == " less \u{a0}than 5 "
 }
 
 test "a prefix that would change a number is refused" {
@@ -152,19 +152,19 @@ test "a prefix that would change a number is refused" {
     "−",
     "–",
   )
-  expect labels(Style { prefix }) fails :ambiguous(part) and part == prefix
+  expect sample_labels(Style { prefix }) fails :ambiguous(part) and part == prefix
 }
 
 test "a suffix that would change a number is refused" {
   suffix =
     each("0", ",000", ".5", " 000", "\u{202f}000", "'000", "٠", "²", " ½", "k", "M€", "k a year")
-  expect labels(Style { suffix }) fails :ambiguous(part) and part == suffix
+  expect sample_labels(Style { suffix }) fails :ambiguous(part) and part == suffix
 }
 
 test "a scale that can't be the start of a word is refused before letters too" {
   scales: List<Scale> = [Scale { zeros: 3, suffix: " тыс." }, Scale { zeros: 4, suffix: "万" }]
   suffix = each(" тыс.руб.", "万km")
-  expect labels(Style { scales, suffix }) fails :ambiguous(part) and part == suffix
+  expect sample_labels(Style { scales, suffix }) fails :ambiguous(part) and part == suffix
 }
 
 test "a range whose words would change a number is refused" {
@@ -188,7 +188,7 @@ test "a range whose words would change a number is refused" {
     `{}k to {}`,
     `{} to {}k`,
   )
-  expect labels(with_range(phrase)) fails :ambiguous(part) and part == phrase
+  expect sample_labels(with_range(phrase)) fails :ambiguous(part) and part == phrase
 }
 
 test "an open end whose words would change its number is refused" {
@@ -203,19 +203,20 @@ test "an open end whose words would change its number is refused" {
     `低于-{}`,
     `低于.{}`,
   )
-  expect labels(Style { phrases: Phrases { under } }) fails :ambiguous(part) and part == under
+  expect sample_labels(Style { phrases: Phrases { under } }) fails :ambiguous(part)
+    and part == under
 }
 
 test "a minus sign in a phrase is refused after a letter, or before any currency" {
   under = each(`under−{}`, `under▲{}`, `-US${}`, `-€ {}`)
-  expect labels(Style { phrases: Phrases { under }, minus_sign: "▲" }) fails :ambiguous(part)
+  expect sample_labels(Style { phrases: Phrases { under }, minus_sign: "▲" }) fails :ambiguous(part)
     and part == under
 }
 
 test "a range's dash is refused if a scale would leave it touching just the second number" {
   scales: List<Scale> = [Scale { zeros: 3, suffix: "k " }]
-  expect labels(with_range(`{}-{}`, Style { scales })) fails :ambiguous(`{}-{}`)
-  expect labels(with_range(`{}-{}`, Style { scales, suffix: "m" }))[1] == "5m-9m"
+  expect sample_labels(with_range(`{}-{}`, Style { scales })) fails :ambiguous(`{}-{}`)
+  expect sample_labels(with_range(`{}-{}`, Style { scales, suffix: "m" }))[1] == "5m-9m"
 }
 
 test "the caller's own marks count too" {
@@ -227,84 +228,90 @@ test "the caller's own marks count too" {
   }
 
   prefix = each("·", ".", "1_", "1·", "▲", "-")
-  expect labels(Style { ..style, prefix }) fails :ambiguous(part) and part == prefix
+  expect sample_labels(Style { ..style, prefix }) fails :ambiguous(part) and part == prefix
   for suffix in ["_000", "·5", ",000", ".5", "万円"] {
-    expect labels(Style { ..style, suffix }) fails :ambiguous(part) and part == suffix
+    expect sample_labels(Style { ..style, suffix }) fails :ambiguous(part) and part == suffix
   }
 
-  expect labels(with_range(`{} to ▲{}`, style)) fails :ambiguous(`{} to ▲{}`)
-  expect labels(with_range(`{} to ▲${}`, style)) fails :ambiguous(`{} to ▲${}`)
-  expect labels(with_range(`{} to ¤{}`, Style { minus_sign: "¤" })) fails :ambiguous(`{} to ¤{}`)
-  expect labels(Style { group_separator: " to " }) fails :ambiguous(`{} to {}`)
-  expect labels(Style { minus_sign: "٠" }) fails :ambiguous("٠")
+  expect sample_labels(with_range(`{} to ▲{}`, style)) fails :ambiguous(`{} to ▲{}`)
+  expect sample_labels(with_range(`{} to ▲${}`, style)) fails :ambiguous(`{} to ▲${}`)
+  expect sample_labels(with_range(`{} to ¤{}`, Style { minus_sign: "¤" })) fails :ambiguous(
+    `{} to ¤{}`
+  )
+  expect sample_labels(Style { group_separator: " to " }) fails :ambiguous(`{} to {}`)
+  expect sample_labels(Style { minus_sign: "٠" }) fails :ambiguous("٠")
 }
 
 test "a mark that can't be seen is refused" {
   mark = each("\u{200e}", "\u{ad}", " \u{200f}")
-  expect labels(Style { minus_sign: mark }) fails :ambiguous(part) and part == mark
-  expect labels(Style { decimal_mark: mark }) fails :ambiguous(part) and part == mark
-  expect labels(Style { scales: [Scale { zeros: 3, suffix: mark }] }) fails :ambiguous(part)
+  expect sample_labels(Style { minus_sign: mark }) fails :ambiguous(part) and part == mark
+  expect sample_labels(Style { decimal_mark: mark }) fails :ambiguous(part) and part == mark
+  expect sample_labels(Style { scales: [Scale { zeros: 3, suffix: mark }] }) fails :ambiguous(part)
     and part == mark
 }
 
 test "text is refused if it looks like text that is" {
   for prefix in ["－", "‐", "‑", "．", ".\u{200e}", "1\u{200e}"] {
-    expect labels(Style { prefix }) fails :ambiguous(part) and part == prefix
+    expect sample_labels(Style { prefix }) fails :ambiguous(part) and part == prefix
   }
 
   for suffix in ["’000", "．5", "\u{200e}0", "ｋ", "\u{200b}k"] {
-    expect labels(Style { suffix }) fails :ambiguous(part) and part == suffix
+    expect sample_labels(Style { suffix }) fails :ambiguous(part) and part == suffix
   }
 
-  expect labels(with_range("\{}\u{200e}\{}")) fails :ambiguous(_)
-  expect labels(Style { group_separator: "．" }) fails :ambiguous("．")
+  expect sample_labels(with_range("\{}\u{200e}\{}")) fails :ambiguous(_)
+  expect sample_labels(Style { group_separator: "．" }) fails :ambiguous("．")
   scales: List<Scale> = [Scale { zeros: 6, suffix: " Mio." }]
-  expect labels(Style { scales, suffix: "\u{a0}Mio. €" }) fails :ambiguous("\u{a0}Mio. €")
+  expect sample_labels(Style { scales, suffix: "\u{a0}Mio. €" }) fails :ambiguous("\u{a0}Mio. €")
 }
 
 test "a scale doesn't run into a unit that's written as one character" {
-  expect bands.label([:starts_at(5_000)], 1, Style { suffix: "㎡" })[0].label == "under 5,000㎡"
+  expect labels([:starts_at(5_000)], 1, Style { suffix: "㎡" })[0] == "under 5,000㎡"
 }
 
 test "direction marks and wide forms are kept in the labels" {
   style = Style { minus_sign: "\u{200e}-", suffix: "\u{a0}\u{200f}₪" }
-  expect bands.label([:starts_at(-5)], 1, style)[0].label == "under \u{200e}-5\u{a0}\u{200f}₪"
-  expect labels(with_range(`{}－{}`, Style { suffix: "％" }))[1] == "5％－9％"
+  expect labels([:starts_at(-5)], 1, style)[0] == "under \u{200e}-5\u{a0}\u{200f}₪"
+  expect sample_labels(with_range(`{}－{}`, Style { suffix: "％" }))[1] == "5％－9％"
 }
 
 test "words and units that are only harmful together are refused" {
-  expect labels(with_range(`{} to {}000`, Style { suffix: "," })) fails :ambiguous(`{} to {}000`)
-  expect labels(with_range(`1{} to {}`, Style { prefix: " " })) fails :ambiguous(`1{} to {}`)
-  expect labels(with_range(`{},{}`, Style { suffix: " m2" })) fails :ambiguous(`{},{}`)
-  expect labels(with_range(`{},{}`, Style { prefix: "1st " })) fails :ambiguous(`{},{}`)
-  expect labels(with_range(`{}-{}`, Style { suffix: each(".-", "% ") })) fails :ambiguous(`{}-{}`)
-  expect labels(with_range(`{}{}`, Style { suffix: "%" })) fails :ambiguous(`{}{}`)
+  expect sample_labels(with_range(`{} to {}000`, Style { suffix: "," })) fails :ambiguous(
+    `{} to {}000`
+  )
+  expect sample_labels(with_range(`1{} to {}`, Style { prefix: " " })) fails :ambiguous(`1{} to {}`)
+  expect sample_labels(with_range(`{},{}`, Style { suffix: " m2" })) fails :ambiguous(`{},{}`)
+  expect sample_labels(with_range(`{},{}`, Style { prefix: "1st " })) fails :ambiguous(`{},{}`)
+  expect sample_labels(with_range(`{}-{}`, Style { suffix: each(".-", "% ") })) fails :ambiguous(
+    `{}-{}`
+  )
+  expect sample_labels(with_range(`{}{}`, Style { suffix: "%" })) fails :ambiguous(`{}{}`)
 }
 
 test "a unit can keep a number apart from the digits in a phrase" {
-  expect labels(with_range(`2024 {} to {}`, Style { prefix: "$" }))[1] == "2024 $5 to $9"
-  expect labels(with_range(`{} to {} 2024`, Style { suffix: "%" }))[1] == "5% to 9% 2024"
+  expect sample_labels(with_range(`2024 {} to {}`, Style { prefix: "$" }))[1] == "2024 $5 to $9"
+  expect sample_labels(with_range(`{} to {} 2024`, Style { suffix: "%" }))[1] == "5% to 9% 2024"
 }
 
 test "units in real use are accepted" {
   for prefix in ["$", "US$ ", "Rs.", "kr. ", "€", "×", "CO2: "] {
-    expect labels(Style { prefix })[1] == "{prefix}5 to {prefix}9"
+    expect sample_labels(Style { prefix })[1] == "{prefix}5 to {prefix}9"
   }
 
   for suffix in ["%", "kg", "MB", "kΩ", " m²", " m2", " per 100,000", "/10", ".", ".-", "円"] {
-    expect labels(Style { suffix })[1] == "5{suffix} to 9{suffix}"
+    expect sample_labels(Style { suffix })[1] == "5{suffix} to 9{suffix}"
   }
 
-  expect labels(Style { suffix: "k", scales: [] })[1] == "5k to 9k"
+  expect sample_labels(Style { suffix: "k", scales: [] })[1] == "5k to 9k"
 }
 
 test "a dot may follow a letter that carries a vowel sign or an accent" {
   prefix = each("रु.", "ரூ.", "e\u{301}.")
-  expect labels(Style { prefix })[1] == "{prefix}5 to {prefix}9"
+  expect sample_labels(Style { prefix })[1] == "{prefix}5 to {prefix}9"
 }
 
 fn is_accepted(style: Style) -> Bool {
-  _ = labels(style) catch :ambiguous(_) { return false }
+  _ = sample_labels(style) catch :ambiguous(_) { return false }
   true
 }
 
@@ -336,37 +343,38 @@ test "phrases in real use are accepted" {
     (`[{}, {}]`, "[5, 9]"),
     (`{} to {} per 1,000`, "5 to 9 per 1,000"),
   ] {
-    expect labels(with_range(phrase))[1] == label
+    expect sample_labels(with_range(phrase))[1] == label
   }
 
-  expect labels(with_range(`{}-{}`, Style { prefix: "$", suffix: "/h" }))[1] == "$5/h-$9/h"
-  expect labels(Style { phrases: Phrases { under: `under-{}s`, or_more: `{}+` } })
+  expect sample_labels(with_range(`{}-{}`, Style { prefix: "$", suffix: "/h" }))[1] == "$5/h-$9/h"
+  expect sample_labels(Style { phrases: Phrases { under: `under-{}s`, or_more: `{}+` } })
     == ["under-5s", "5 to 9", "10+"]
-  expect labels(Style { phrases: Phrases { under: `<{}`, or_less: `〜{}`, or_more: `{}-` } })
+  expect sample_labels(Style { phrases: Phrases { under: `<{}`, or_less: `〜{}`, or_more: `{}-` } })
     == ["<5", "5 to 9", "10-"]
 }
 
 test "a plus sign that would be a number's second sign is refused" {
   for prefix in ["+", "+$", "＋", "$+", "C++ level "] {
-    expect labels(Style { prefix }) fails :ambiguous(part) and part == prefix
+    expect sample_labels(Style { prefix }) fails :ambiguous(part) and part == prefix
   }
 
   for from_to in [`+{} to +{}`, `{} to +{}`, `{}+{}`, `{} to+{}`] {
-    expect labels(with_range(from_to)) fails :ambiguous(part) and part == from_to
+    expect sample_labels(with_range(from_to)) fails :ambiguous(part) and part == from_to
   }
 
   for over in [`+${}`, `+US${}`, `+€ {}`, `$+{}`] {
-    expect labels(Style { phrases: Phrases { over } }) fails :ambiguous(part) and part == over
+    expect sample_labels(Style { phrases: Phrases { over } }) fails :ambiguous(part)
+      and part == over
   }
 }
 
 test "a plus sign that stands apart from the start of a number is accepted" {
-  expect labels(Style { phrases: Phrases { or_more: `{}+` } })[2] == "10+"
+  expect sample_labels(Style { phrases: Phrases { or_more: `{}+` } })[2] == "10+"
   for over in [`+ de {}`, `+ {}`, `+ de ${}`, `+USD {}`] {
-    expect labels(Style { phrases: Phrases { over } })[1] == "5 to 9"
+    expect sample_labels(Style { phrases: Phrases { over } })[1] == "5 to 9"
   }
 
-  expect labels(Style { suffix: " + VAT" })[1] == "5 + VAT to 9 + VAT"
-  expect labels(with_range(`{}-{}`, Style { suffix: "+" }))[1] == "5+-9+"
-  expect labels(Style { prefix: "±" })[1] == "±5 to ±9"
+  expect sample_labels(Style { suffix: " + VAT" })[1] == "5 + VAT to 9 + VAT"
+  expect sample_labels(with_range(`{}-{}`, Style { suffix: "+" }))[1] == "5+-9+"
+  expect sample_labels(Style { prefix: "±" })[1] == "±5 to ±9"
 }
