@@ -3,6 +3,7 @@
 
 import bands { Band, Cut, Phrases, Places, Scale, Style }
 import ./helpers/drawn_cuts { Few, DrawnCuts, cut_at, in_order, position }
+import ./helpers/phrase_names { PhraseName, phrase_named }
 
 // What a label says, in half units of the data. An end that's left out moves in by one half.
 data Reading { low: i128?, high: i128?, numbers: List<Number> }
@@ -13,40 +14,25 @@ data Number { units: i128, zeros: Int }
 // Tries all ten phrases, and expects exactly one of them to match.
 fn read_label(label: Str, style: Style, places: Int) -> Reading {
   var readings = List<Reading>()
-  for kind, phrase in all_of(style.phrases) {
-    numbers = match_phrase(label, phrase, style, places) else continue
+  for name in PhraseName.all {
+    numbers = match_phrase(label, phrase_named(style.phrases, name), style, places) else continue
     n = numbers.map(number => number.units * 2)
-    readings.push(match kind {
-      0 => Reading { low: none, high: none, numbers }
-      1 => Reading { low: n[0], high: n[0], numbers }
-      2 => Reading { low: none, high: n[0] - 1, numbers }
-      3 => Reading { low: none, high: n[0], numbers }
-      4 => Reading { low: n[0] + 1, high: none, numbers }
-      5 => Reading { low: n[0], high: none, numbers }
-      6 => Reading { low: n[0], high: n[1], numbers }
-      7 => Reading { low: n[0], high: n[1] - 1, numbers }
-      8 => Reading { low: n[0] + 1, high: n[1], numbers }
-      else => Reading { low: n[0] + 1, high: n[1] - 1, numbers }
+    readings.push(match name {
+      :any_value => Reading { low: none, high: none, numbers }
+      :only => Reading { low: n[0], high: n[0], numbers }
+      :under => Reading { low: none, high: n[0] - 1, numbers }
+      :or_less => Reading { low: none, high: n[0], numbers }
+      :over => Reading { low: n[0] + 1, high: none, numbers }
+      :or_more => Reading { low: n[0], high: none, numbers }
+      :from_to => Reading { low: n[0], high: n[1], numbers }
+      :from_to_under => Reading { low: n[0], high: n[1] - 1, numbers }
+      :over_to => Reading { low: n[0] + 1, high: n[1], numbers }
+      :over_to_under => Reading { low: n[0] + 1, high: n[1] - 1, numbers }
     })
   }
 
   [reading] = readings else panic("{label} has {readings.size} readings")
   reading
-}
-
-fn all_of(p: Phrases) -> List<Text> {
-  [
-    p.any_value,
-    p.only,
-    p.under,
-    p.or_less,
-    p.over,
-    p.or_more,
-    p.from_to,
-    p.from_to_under,
-    p.over_to,
-    p.over_to_under,
-  ]
 }
 
 fn match_phrase(label: Str, phrase: Str, style: Style, places: Int) -> List<Number>? {

@@ -2,62 +2,37 @@
 
 import bands { Phrases, Scale, Style }
 import ./helpers/legends { labels, starting_at, with_range }
+import ./helpers/phrase_names { PhraseName, phrase_named }
 
 // Returns the labels for bands that start at 5 and 10.
 fn sample_labels(style: Style) -> List<Text> { labels(starting_at([5, 10]), 1, style) }
 
-// The default style, with one phrase rewritten.
-fn with_phrase(which: Int, rewrite: fn(Str) -> Text) -> Style {
-  var phrases = Phrases {}
-  edit phrase = match which {
-    0 => phrases.any_value
-    1 => phrases.only
-    2 => phrases.under
-    3 => phrases.or_less
-    4 => phrases.over
-    5 => phrases.or_more
-    6 => phrases.from_to
-    7 => phrases.from_to_under
-    8 => phrases.over_to
-    else => phrases.over_to_under
-  }
-
-  phrase = rewrite(phrase)
-  Style { phrases }
+// The default style, with one phrase replaced.
+fn with_phrase(name: PhraseName, text: Str) -> Style {
+  var style = Style {}
+  edit phrase = phrase_named(edit style.phrases, name)
+  phrase = text
+  style
 }
+
+fn english(name: PhraseName) -> Text { phrase_named(Phrases {}, name) }
 
 test "each phrase is checked, whether or not the cuts need it" {
-  which = each(0..10)
-  expect sample_labels(with_phrase(which, phrase => phrase + ` or {}`)) fails :bad_phrase(_)
-  if which > 0 {
-    expect sample_labels(
-      with_phrase(which, phrase => phrase.replace_first(`{}`, "some"))
-    ) fails :bad_phrase(_)
-    expect sample_labels(
-      with_phrase(which, phrase => phrase.replace(`{}`, `1{}`))
-    ) fails :ambiguous(_)
+  name = each(PhraseName.all)
+  phrase = english(name)
+  expect sample_labels(with_phrase(name, phrase + ` or {}`)) fails :bad_phrase(_)
+  if name is not :any_value {
+    expect sample_labels(with_phrase(name, phrase.replace_first(`{}`, "some"))) fails :bad_phrase(_)
+    expect sample_labels(with_phrase(name, phrase.replace(`{}`, `1{}`))) fails :ambiguous(_)
   }
 }
 
-const english: List<Text> = [
-  `any value`,
-  `{}`,
-  `under {}`,
-  `{} or less`,
-  `over {}`,
-  `{} or more`,
-  `{} to {}`,
-  `{} to under {}`,
-  `over {} to {}`,
-  `over {} and under {}`,
-]
-
 test "no two phrases can be the same" {
-  which = each(0..10)
-  for other, phrase in english {
-    if other != which and phrase.count(`{}`) == english[which].count(`{}`) {
-      expect sample_labels(with_phrase(which, _ => phrase)) fails :ambiguous(part)
-        and part == phrase
+  name = each(PhraseName.all)
+  for other in PhraseName.all {
+    phrase = english(other)
+    if other != name and phrase.count(`{}`) == english(name).count(`{}`) {
+      expect sample_labels(with_phrase(name, phrase)) fails :ambiguous(part) and part == phrase
     }
   }
 }
@@ -113,12 +88,12 @@ fn disguised(phrase: Str, disguise: Disguise) -> Text {
 test "however a phrase is disguised, it can stand for itself and for no other" (
   disguises: Disguises,
 ) {
-  for original, phrase in english {
-    var alike = copy phrase
+  for original in PhraseName.all {
+    var alike = english(original)
     for disguise in disguises { alike = disguised(alike, disguise) }
-    for which, replaced in english {
-      if replaced.count(`{}`) == phrase.count(`{}`) {
-        expect is_accepted(with_phrase(which, _ => alike)) == (which == original)
+    for name in PhraseName.all {
+      if english(name).count(`{}`) == english(original).count(`{}`) {
+        expect is_accepted(with_phrase(name, alike)) == (name == original)
       }
     }
   }
