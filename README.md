@@ -218,11 +218,11 @@ cases.
 - It always ends, and never panics.
 
 **Only tested:**
-- The judgments above. tests/styles.tests has styles to refuse and to accept, and tests/reader.tests
+- The judgments above. tests/styles.tests has styles to refuse and to accept, and tests/styles/searches.tests
   tries every short run of some troublesome characters, and their look-alikes, on each side of a
   number. tests/powers.tests tries units with powers in several scripts, and tests/dashes.tests tries
   each dash.
-- That the finished text can be read in only one way. tests/reader.tests parses it back in four
+- That the finished text can be read in only one way. tests/readings.tests parses it back in four
   sets of phrases and five units, and compares it with the cuts.
 - The choice among labels that are equally correct, such as "5 to 9" or "5 to under 10".
   With `scale_each_cut`, that includes which scale a number takes, and that a cut loses its scale
