@@ -218,7 +218,7 @@ cases.
 - It always ends, and never panics.
 
 **Only tested:**
-- The judgments above. tests/styles.tests has styles to refuse and to accept, and tests/styles/searches.tests
+- The judgments above. tests/styles/ has styles to refuse and to accept, and tests/styles/searches.tests
   tries every short run of some troublesome characters, and their look-alikes, on each side of a
   number. tests/powers.tests tries units with powers in several scripts, and tests/dashes.tests tries
   each dash.

@@ -82,14 +82,6 @@ test "a unit that looks like a placeholder isn't filled in" {
   expect labels([:starts_at(5), :starts_at(10)], 1, Style { suffix: `{}` })[1] == `5{} to 9{}`
 }
 
-test "phrases that would leave a doubt are refused" {
-  expect labels([], 1, Style { phrases: Phrases { under: "few" } }) fails :bad_phrase("few")
-  expect labels([], 1, Style { phrases: Phrases { only: `{} {}` } }) fails :bad_phrase(`{} {}`)
-  expect labels([], 1, Style { phrases: Phrases { over_to: `{} to {}` } }) fails :ambiguous(
-    `{} to {}`
-  )
-}
-
 test "decimal bands have their exact first and last values, however they're worded" {
   expect label_decimals<Amount>([:starts_at(5), :starts_at(10)], step: 0.01) == [
     Band { label: "under 5", first: none, last: 4.99 },
@@ -141,14 +133,6 @@ test "prices can always show their cents" {
     == ["under $2.50", "$2.50 to $9.99", "$10.00 or more"]
 }
 
-test "marks that would change how a number reads are refused" {
-  expect labels([], 1, Style { decimal_mark: "," }) fails :ambiguous(",")
-  expect labels([], 1, Style { minus_sign: "" }) fails :ambiguous("")
-  expect labels([], 1, Style { decimal_mark: " " }) fails :ambiguous(" ")
-  expect labels([], 1, Style { group_separator: "0" }) fails :ambiguous("0")
-  expect labels([:starts_at(1_234)], 1, Style { group_separator: " " })[0] == "under 1 234"
-}
-
 test "large numbers share the scale that takes the fewest digits" {
   expect labels(starting_at([25_000, 50_000])) == ["under 25k", "25k to under 50k", "50k or more"]
   expect labels(starting_at([500_000, 1_000_000, 2_500_000]))
@@ -179,6 +163,10 @@ test "a scale isn't used where it would run into the unit" {
     == ["under 5,000m²", "5,000 or more"]
 }
 
+test "a scale doesn't run into a unit that's written as one character" {
+  expect labels([:starts_at(5_000)], 1, Style { suffix: "㎡" })[0] == "under 5,000㎡"
+}
+
 test "a scale is still used where it stands apart from the unit" {
   expect labels(starting_at([5_000]), 1, Style { suffix: " m²" })[0] == "under 5k m²"
   expect labels(starting_at([5_000]), 1, Style { suffix: "€" })[0] == "under 5k€"
@@ -203,12 +191,6 @@ test "the scales are the caller's" {
   expect labels(starting_at([3_000_000]), 1, Style { scales }) == ["under 300万", "300万 or more"]
   expect labels(starting_at([1_990, 2_000]), 1, Style { scales: [], group_separator: "" })
     == ["under 1990", "1990 to 1999", "2000 or more"]
-}
-
-test "scales that a reader couldn't tell apart are refused" {
-  scales: List<Scale> = [Scale { zeros: 3, suffix: "M" }, Scale { zeros: 6, suffix: "M" }]
-  expect labels([], 1, Style { scales }) fails :ambiguous("M")
-  expect labels([], 1, Style { scales: [Scale { zeros: 3, suffix: "" }] }) fails :ambiguous("")
 }
 
 test "cuts at the ends of Int's range are labeled" {

@@ -31,6 +31,9 @@ pub fn decimal_legend<D: Decimal>(cuts: [Cut<D>], step: D, style: Style = Style 
   decimal_labels(cuts, step, style).join(" | ")
 }
 
+// Returns the labels for bands that start at 5 and 10, for a test that's only about the style.
+pub fn sample_labels(style: Style) -> List<Text> { labels(starting_at([5, 10]), 1, style) }
+
 pub fn starting_at(positions: [Int]) -> List<Cut<Int>> { positions.map(at => :starts_at(at)) }
 
 pub fn ending_at(positions: [Int]) -> List<Cut<Int>> { positions.map(at => :ends_at(at)) }
@@ -39,3 +42,5 @@ pub fn ending_at(positions: [Int]) -> List<Cut<Int>> { positions.map(at => :ends
 pub fn with_range(from_to: Str, style: Style = Style {}) -> Style {
   Style { ..style, phrases: Phrases { ..style.phrases, from_to } }
 }
+
+pub fn with_suffix_once(style: Style) -> Style { Style { ..style, suffix_once: true } }

@@ -1,11 +1,10 @@
-// Which styles are refused, and that those in real use aren't.
+// Which styles are refused, and what the failure names.
 
 import bands { Phrases, Scale, Style }
-import ./helpers/legends { labels, starting_at, with_range }
-import ./helpers/phrase_names { PhraseName, phrase_named }
-
-// Returns the labels for bands that start at 5 and 10.
-fn sample_labels(style: Style) -> List<Text> { labels(starting_at([5, 10]), 1, style) }
+import ../helpers/legends {
+  labels, legend, sample_labels, starting_at, with_range, with_suffix_once,
+}
+import ../helpers/phrase_names { PhraseName, phrase_named }
 
 // The default style, with one phrase replaced.
 fn with_phrase(name: PhraseName, text: Str) -> Style {
@@ -16,6 +15,19 @@ fn with_phrase(name: PhraseName, text: Str) -> Style {
 }
 
 fn english(name: PhraseName) -> Text { phrase_named(Phrases {}, name) }
+
+fn is_accepted(style: Style) -> Bool {
+  _ = sample_labels(style) catch :ambiguous(_) { return false }
+  true
+}
+
+test "phrases that would leave a doubt are refused" {
+  expect labels([], 1, Style { phrases: Phrases { under: "few" } }) fails :bad_phrase("few")
+  expect labels([], 1, Style { phrases: Phrases { only: `{} {}` } }) fails :bad_phrase(`{} {}`)
+  expect labels([], 1, Style { phrases: Phrases { over_to: `{} to {}` } }) fails :ambiguous(
+    `{} to {}`
+  )
+}
 
 test "each phrase is checked, whether or not the cuts need it" {
   name = each(PhraseName.all)
@@ -97,15 +109,6 @@ test "however a phrase is disguised, it can stand for itself and for no other" (
       }
     }
   }
-}
-
-test "phrases differ if one has a space where the other has none" {
-  expect sample_labels(Style { phrases: Phrases { or_more: `under{}` } })[2] == "under10"
-}
-
-test "a phrase keeps its own spaces in a label" {
-  under = " less \u{a0}than \{} "
-  expect sample_labels(Style { phrases: Phrases { under } })[0] == " less \u{a0}than 5 "
 }
 
 test "a prefix that would change a number is refused" {
@@ -217,6 +220,20 @@ test "the caller's own marks count too" {
   expect sample_labels(Style { minus_sign: "٠" }) fails :ambiguous("٠")
 }
 
+test "marks that would change how a number reads are refused" {
+  expect labels([], 1, Style { decimal_mark: "," }) fails :ambiguous(",")
+  expect labels([], 1, Style { minus_sign: "" }) fails :ambiguous("")
+  expect labels([], 1, Style { decimal_mark: " " }) fails :ambiguous(" ")
+  expect labels([], 1, Style { group_separator: "0" }) fails :ambiguous("0")
+  expect labels([:starts_at(1_234)], 1, Style { group_separator: " " })[0] == "under 1 234"
+}
+
+test "scales that a reader couldn't tell apart are refused" {
+  scales: List<Scale> = [Scale { zeros: 3, suffix: "M" }, Scale { zeros: 6, suffix: "M" }]
+  expect labels([], 1, Style { scales }) fails :ambiguous("M")
+  expect labels([], 1, Style { scales: [Scale { zeros: 3, suffix: "" }] }) fails :ambiguous("")
+}
+
 test "a mark that can't be seen is refused" {
   mark = each("\u{200e}", "\u{ad}", " \u{200f}")
   expect sample_labels(Style { minus_sign: mark }) fails :ambiguous(part) and part == mark
@@ -240,16 +257,6 @@ test "text is refused if it looks like text that is" {
   expect sample_labels(Style { scales, suffix: "\u{a0}Mio. €" }) fails :ambiguous("\u{a0}Mio. €")
 }
 
-test "a scale doesn't run into a unit that's written as one character" {
-  expect labels([:starts_at(5_000)], 1, Style { suffix: "㎡" })[0] == "under 5,000㎡"
-}
-
-test "direction marks and wide forms are kept in the labels" {
-  style = Style { minus_sign: "\u{200e}-", suffix: "\u{a0}\u{200f}₪" }
-  expect labels([:starts_at(-5)], 1, style)[0] == "under \u{200e}-5\u{a0}\u{200f}₪"
-  expect sample_labels(with_range(`{}－{}`, Style { suffix: "％" }))[1] == "5％－9％"
-}
-
 test "words and units that are only harmful together are refused" {
   expect sample_labels(with_range(`{} to {}000`, Style { suffix: "," })) fails :ambiguous(
     `{} to {}000`
@@ -263,33 +270,6 @@ test "words and units that are only harmful together are refused" {
   expect sample_labels(with_range(`{}{}`, Style { suffix: "%" })) fails :ambiguous(`{}{}`)
 }
 
-test "a unit can keep a number apart from the digits in a phrase" {
-  expect sample_labels(with_range(`2024 {} to {}`, Style { prefix: "$" }))[1] == "2024 $5 to $9"
-  expect sample_labels(with_range(`{} to {} 2024`, Style { suffix: "%" }))[1] == "5% to 9% 2024"
-}
-
-test "units in real use are accepted" {
-  for prefix in ["$", "US$ ", "Rs.", "kr. ", "€", "×", "CO2: "] {
-    expect sample_labels(Style { prefix })[1] == "{prefix}5 to {prefix}9"
-  }
-
-  for suffix in ["%", "kg", "MB", "kΩ", " m²", " m2", " per 100,000", "/10", ".", ".-", "円"] {
-    expect sample_labels(Style { suffix })[1] == "5{suffix} to 9{suffix}"
-  }
-
-  expect sample_labels(Style { suffix: "k", scales: [] })[1] == "5k to 9k"
-}
-
-test "a dot may follow a letter that carries a vowel sign or an accent" {
-  prefix = each("रु.", "ரூ.", "e\u{301}.")
-  expect sample_labels(Style { prefix })[1] == "{prefix}5 to {prefix}9"
-}
-
-fn is_accepted(style: Style) -> Bool {
-  _ = sample_labels(style) catch :ambiguous(_) { return false }
-  true
-}
-
 test "a combining mark doesn't change whether a dot or a hyphen may follow" {
   base = each("e", "र", "ש", "か", "$", " ")
   mark = each("\u{301}", "\u{941}", "\u{940}", "\u{5b4}\u{5bc}", "\u{3099}")
@@ -297,35 +277,6 @@ test "a combining mark doesn't change whether a dot or a hyphen may follow" {
     expect is_accepted(with_range(base + mark + end + `{} to {}`))
       == is_accepted(with_range(base + end + `{} to {}`))
   }
-}
-
-test "phrases in real use are accepted" {
-  for (phrase, label) in [
-    (`{}-{}`, "5-9"),
-    (`{}–{}`, "5–9"),
-    (`{} - {}`, "5 - 9"),
-    (`${}-${}`, "$5-$9"),
-    (`US${}-US${}`, "US$5-US$9"),
-    (`€ {}–€ {}`, "€ 5–€ 9"),
-    (`€ {} - € {}`, "€ 5 - € 9"),
-    (`{}kg–{}kg`, "5kg–9kg"),
-    (`10-year {} to {}`, "10-year 5 to 9"),
-    (`[{}，{}]`, "[5，9]"),
-    (`{}元—{}元`, "5元—9元"),
-    (`{}——{}`, "5——9"),
-    (`{}…{}`, "5…9"),
-    (`{}..{}`, "5..9"),
-    (`[{}, {}]`, "[5, 9]"),
-    (`{} to {} per 1,000`, "5 to 9 per 1,000"),
-  ] {
-    expect sample_labels(with_range(phrase))[1] == label
-  }
-
-  expect sample_labels(with_range(`{}-{}`, Style { prefix: "$", suffix: "/h" }))[1] == "$5/h-$9/h"
-  expect sample_labels(Style { phrases: Phrases { under: `under-{}s`, or_more: `{}+` } })
-    == ["under-5s", "5 to 9", "10+"]
-  expect sample_labels(Style { phrases: Phrases { under: `<{}`, or_less: `〜{}`, or_more: `{}-` } })
-    == ["<5", "5 to 9", "10-"]
 }
 
 test "a plus sign that would be a number's second sign is refused" {
@@ -343,13 +294,40 @@ test "a plus sign that would be a number's second sign is refused" {
   }
 }
 
-test "a plus sign that stands apart from the start of a number is accepted" {
-  expect sample_labels(Style { phrases: Phrases { or_more: `{}+` } })[2] == "10+"
-  for over in [`+ de {}`, `+ {}`, `+ de ${}`, `+USD {}`] {
-    expect sample_labels(Style { phrases: Phrases { over } })[1] == "5 to 9"
-  }
+// The rest are about `suffix_once`, with which a range's words touch its first number.
 
-  expect sample_labels(Style { suffix: " + VAT" })[1] == "5 + VAT to 9 + VAT"
-  expect sample_labels(with_range(`{}-{}`, Style { suffix: "+" }))[1] == "5+-9+"
-  expect sample_labels(Style { prefix: "±" })[1] == "±5 to ±9"
+test "a range is refused if only the suffix kept its words from changing the first number" {
+  cuts = starting_at([5, 10])
+  phrase = each(`{},{}`, `{}.{}`, `{}0 to {}`, `{},000 to {}`, `{}k to {}`, `{}ｋ to {}`)
+  style = with_range(phrase, Style { suffix: " m" })
+  expect labels(cuts, 1, style)[1].starts_with("5 m")
+  expect legend(cuts, 1, with_suffix_once(style)) fails :ambiguous(part) and part == phrase
+}
+
+test "each of the four ranges is checked, whether or not the cuts need it" {
+  bad = `{},{}`
+  phrases = each(
+    Phrases { from_to: bad },
+    Phrases { from_to_under: bad },
+    Phrases { over_to: bad },
+    Phrases { over_to_under: bad },
+  )
+  expect legend([], 1, with_suffix_once(Style { phrases, suffix: "%" })) fails :ambiguous(part)
+    and part == bad
+}
+
+test "a range is accepted if only the first number's suffix was in the way" {
+  cuts = starting_at([5, 10])
+  francs = with_range(`{}-{}`, Style { suffix: ".-" })
+  expect bands.label(cuts, 1, francs) fails :ambiguous(`{}-{}`)
+  expect legend(cuts, 1, with_suffix_once(francs)) == "under 5.- | 5-9.- | 10.- or more"
+}
+
+test "the last number is still checked with its suffix" {
+  expect legend([], 1, with_suffix_once(Style { suffix: "k" })) fails :ambiguous("k")
+  joining = with_range(`{} to {}000`, Style { suffix: "," })
+  expect legend([], 1, with_suffix_once(joining)) fails :ambiguous(`{} to {}000`)
+  apart = with_range(`{} to {} 2024`, Style { suffix: "%" })
+  expect legend(starting_at([5, 10]), 1, with_suffix_once(apart))
+    == "under 5% | 5 to 9% 2024 | 10% or more"
 }
