@@ -1,6 +1,7 @@
 import ./tests/helpers/legends { decimal_labels, labels, starting_at }
 
 type Amount = Decimal(3)
+type Usd = Decimal(2)
 
 test "each band has a label, and its first and last values" {
   expect label([:starts_at(5), :starts_at(10)], step: 1) == [
@@ -60,6 +61,12 @@ test "each of the ten phrases is the caller's" {
     style,
   ) == ["<1", "[1; 2)", "[2; 3]", "(3; 4]", "(4; 5)", "≥5"]
   expect decimal_labels<Amount>([:ends_at(1), :ends_at(2)], 1, style) == ["≤1", "=2", ">2"]
+}
+
+test "a phrase that isn't set stays in English" {
+  phrases = Phrases { under: `unter {}`, or_more: `ab {}` }
+  expect labels(starting_at([5_000, 8_000]), 1, Style { phrases })
+    == ["unter 5k", "5k to under 8k", "ab 8k"]
 }
 
 test "a minus sign is kept apart from a letter, where it would pass for a hyphen" {
@@ -133,6 +140,14 @@ test "prices can always show their cents" {
     == ["under $2.50", "$2.50 to $9.99", "$10.00 or more"]
 }
 
+test "money is rounded like any other number, unless it has to show its cents" {
+  cuts: List<Cut<Usd>> = [:starts_at(0.75), :starts_at(1.25)]
+  expect decimal_labels<Usd>(cuts, 0.25, Style { prefix: "$" })
+    == ["under $0.7", "$0.7 to $1", "$1.2 or more"]
+  expect decimal_labels<Usd>(cuts, 0.25, Style { prefix: "$", min_places: 2 })
+    == ["under $0.75", "$0.75 to $1.00", "$1.25 or more"]
+}
+
 test "large numbers share the scale that takes the fewest digits" {
   expect labels(starting_at([25_000, 50_000])) == ["under 25k", "25k to under 50k", "50k or more"]
   expect labels(starting_at([500_000, 1_000_000, 2_500_000]))
@@ -165,6 +180,14 @@ test "a scale isn't used where it would run into the unit" {
 
 test "a scale doesn't run into a unit that's written as one character" {
   expect labels([:starts_at(5_000)], 1, Style { suffix: "㎡" })[0] == "under 5,000㎡"
+}
+
+test "a scale is never a metric prefix, but the caller can count in a larger unit" {
+  cuts = starting_at([5_000, 7_500])
+  expect labels(cuts, 100, Style { suffix: "W" })
+    == ["under 5,000W", "5,000W to 7,400W", "7,500W or more"]
+  expect labels(cuts, 100, Style { suffix: "kW" }, places: 3)
+    == ["under 5kW", "5kW to 7.4kW", "7.5kW or more"]
 }
 
 test "a scale is still used where it stands apart from the unit" {

@@ -27,6 +27,16 @@ test "anything but a lone dash is left as it is" {
   expect legend(starting_at([-5, 5]), 1, with_range(from_to)) == "under -5 | -5{words}4 | 5 or more"
 }
 
+test "a dash beside a phrase's own currency isn't alone" {
+  expect legend(starting_at([-5, 5]), 1, with_range(`${}-${}`)) == "under -5 | $-5-$4 | 5 or more"
+}
+
+test "one kind of range may have a lone dash, and another a dash with spaces" {
+  phrases = Phrases { from_to: `{}-{}`, from_to_under: `{} - {}` }
+  expect legend(starting_at([-5, 5, 10]), 1, Style { phrases })
+    == "under -5 | -5 - 4 | 5-9 | 10 or more"
+}
+
 // All four kinds of range, with only `words` between their numbers.
 fn ranges_with(words: Str) -> Phrases {
   range = `{}` + words + `{}`

@@ -215,3 +215,9 @@ test "a first number with a scale borrows none if it's negative, or its scale is
   thousands = Style { ..each_cut, scales: [Scale { zeros: 3, suffix: "k" }] }
   expect one_band(2_000, 5_000_000, thousands) == "under 2k | 2k to 5,000k | over 5,000k"
 }
+
+test "a scale can be borrowed even in a language whose scales don't combine" {
+  expect one_band(1_000, 5_000_000_000_000_000, each_cut)
+    == "under 1k | 1k to 5,000,000,000,000,000 | over 5,000,000,000,000,000"
+  expect one_band(1_000, 1_000_000_000_000_000, each_cut) == "under 1k | 1k to 1,000T | over 1,000T"
+}

@@ -1,7 +1,7 @@
-// Styles that come close to being refused, but are harmless or in real use.
+// Styles that come close to being refused, but are harmless, in real use or taken on trust.
 
 import bands { Phrases, Style }
-import ../helpers/legends { labels, sample_labels, with_range }
+import ../helpers/legends { labels, sample_labels, starting_at, with_range }
 
 test "units in real use are accepted" {
   for prefix in ["$", "US$ ", "Rs.", "kr. ", "€", "×", "CO2: "] {
@@ -78,4 +78,13 @@ test "direction marks and wide forms are kept in the labels" {
   style = Style { minus_sign: "\u{200e}-", suffix: "\u{a0}\u{200f}₪" }
   expect labels([:starts_at(-5)], 1, style)[0] == "under \u{200e}-5\u{a0}\u{200f}₪"
   expect sample_labels(with_range(`{}－{}`, Style { suffix: "％" }))[1] == "5％－9％"
+}
+
+test "some text that could change a number is taken on trust" {
+  expect sample_labels(Style { suffix: "e3", suffix_once: true })
+    == ["under 5e3", "5 to 9e3", "10e3 or more"]
+  expect sample_labels(Style { phrases: Phrases { under: `-USD {}` } })
+    == ["-USD 5", "5 to 9", "10 or more"]
+  expect labels(starting_at([5_000, 8_000]), 1, Style { suffix: " k" })
+    == ["under 5k k", "5k k to under 8k k", "8k k or more"]
 }

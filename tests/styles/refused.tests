@@ -294,6 +294,22 @@ test "a plus sign that would be a number's second sign is refused" {
   }
 }
 
+test "some harmless styles are refused" {
+  expect sample_labels(with_range(`{}%–{}%`)) fails :ambiguous(`{}%–{}%`)
+  expect sample_labels(Style { prefix: "B/." }) fails :ambiguous("B/.")
+  expect sample_labels(Style { prefix: "z-score " }) fails :ambiguous("z-score ")
+  scales: List<Scale> = [Scale { zeros: 12, suffix: "조" }]
+  expect sample_labels(Style { suffix: "조각", scales }) fails :ambiguous("조각")
+}
+
+test "if much is wrong, the failure names a bad phrase, or else the prefix, or else the suffix" {
+  cuts = starting_at([10, 5])
+  style = Style { suffix: "k", prefix: "+", phrases: Phrases { under: "few" } }
+  expect labels(cuts, 0, style) fails :bad_phrase("few")
+  expect labels(cuts, 0, Style { suffix: "k", prefix: "+" }) fails :ambiguous("+")
+  expect labels(cuts, 0, Style { suffix: "k" }) fails :ambiguous("k")
+}
+
 // The rest are about `suffix_once`, with which a range's words touch its first number.
 
 test "a range is refused if only the suffix kept its words from changing the first number" {
