@@ -12,12 +12,13 @@ import ./cuts as cutting {
 import ./laws { leave_no_doubt, right_wordings_leave_no_doubt }
 import ./layout { Layout, choose_layout, has_the_best_scale, is_right_and_short }
 import ./own_scales { Draft, are_right_and_plain, draft_labels }
-import ./phrases as phrasing { label_text, spell }
+import ./phrases { label_text, spell }
 import ./problem
-import ./style as styling { is_usable }
+import ./refusals { check_style, is_usable }
+import ./style as styling
 
 pub type Cut<T> = cutting.Cut<T>
-pub type Phrases = phrasing.Phrases
+pub type Phrases = styling.Phrases
 pub type Places = styling.Places
 pub type Problem = problem.Problem
 pub type Scale = styling.Scale
@@ -50,7 +51,7 @@ pub fn label(
     are_the_labels(result.map(band => band.label), cuts, step, style, places)
   }
 
-  styling.check_style(style)
+  check_style(style)
   if style.scale_each_cut {
     gaps = cutting.find_gaps(cuts, step)
     drafts = draft_labels(cuts, gaps, places, style)

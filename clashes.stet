@@ -3,9 +3,32 @@
 // These rules aim to refuse no more than that, so "Rs.5", "5kg", "5 per 1,000" and "5-9" all pass.
 
 import unicode
-import ./look { Look, as_seen }
-import ./phrases { every_kind, phrase_for, placeholder }
-import ./style { Scale, Style, first_suffix }
+import ./look { as_seen }
+import ./phrases { every_kind, phrase_for }
+import ./style { Scale, Style, first_suffix, placeholder }
+
+// The parts of a style that go on its numbers, each of them `as_seen`.
+pub type Look {
+  prefix: Text,
+  suffix: Text,
+  first_suffix: Text,  // The one on the first number of a range.
+  scales: List<Text>,
+  decimal_mark: Text,
+  group_separator: Text,
+  minus_sign: Text,
+}
+
+pub fn Look.new(style: Style) -> Look {
+  Look {
+    prefix: as_seen(style.prefix),
+    suffix: as_seen(style.suffix),
+    first_suffix: as_seen(first_suffix(style)),
+    scales: style.scales.map(scale => as_seen(scale.suffix)),
+    decimal_mark: as_seen(style.decimal_mark),
+    group_separator: as_seen(style.group_separator),
+    minus_sign: as_seen(style.minus_sign),
+  }
+}
 
 pub fn is_clear_prefix(look: Look) -> Bool {
   is_clear_before(look.prefix, look)

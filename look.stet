@@ -1,30 +1,6 @@
 // What a reader sees of a style. This is only for checking it, and labels keep the caller's text.
 
 import unicode
-import ./style { Style, first_suffix }
-
-// The parts of a style that go on its numbers, each of them `as_seen`.
-pub type Look {
-  pub readonly prefix: Text,
-  pub readonly suffix: Text,
-  pub readonly first_suffix: Text,  // The one on the first number of a range.
-  pub readonly scales: List<Text>,
-  pub readonly decimal_mark: Text,
-  pub readonly group_separator: Text,
-  pub readonly minus_sign: Text,
-}
-
-pub fn Look.new(style: Style) -> Look {
-  Look {
-    prefix: as_seen(style.prefix),
-    suffix: as_seen(style.suffix),
-    first_suffix: as_seen(first_suffix(style)),
-    scales: style.scales.map(scale => as_seen(scale.suffix)),
-    decimal_mark: as_seen(style.decimal_mark),
-    group_separator: as_seen(style.group_separator),
-    minus_sign: as_seen(style.minus_sign),
-  }
-}
 
 pub fn looks_blank(text: Str) -> Bool { as_seen(text).is_blank() }
 

@@ -1,28 +1,9 @@
 // The words around the numbers.
 
 import ./clashes { hides_a_sign, is_lone_dash }
-import ./look { phrase_as_seen }
 import ./numerals { Notation, numeral, write_number }
-import ./problem { Problem }
-import ./style { Style, first_suffix }
+import ./style { Phrases, Style, first_suffix, placeholder }
 import ./wording { Wording }
-
-// Each `{}` stands for a number, and the lower one comes first. Write these as raw strings, in
-// backticks. Each phrase must mean what its English default does.
-pub data Phrases {
-  any_value: Text = "any value",
-  only: Text = `{}`,
-  under: Text = `under {}`,
-  or_less: Text = `{} or less`,
-  over: Text = `over {}`,
-  or_more: Text = `{} or more`,
-  from_to: Text = `{} to {}`,
-  from_to_under: Text = `{} to under {}`,
-  over_to: Text = `over {} to {}`,
-  over_to_under: Text = `over {} and under {}`,
-}
-
-pub const placeholder = `{}`
 
 // The text of a label: the caller's phrase for its wording, with its numbers in their places.
 pub spec fn label_text(wording: Wording, first: Notation, second: Notation, style: Style) -> [u8] {
@@ -213,30 +194,8 @@ pub spec fn listed(phrases: Phrases) -> [([u8], Int)] {
 }
 
 // Whether each phrase has a place for each of its numbers.
-spec fn have_their_places(phrases: Phrases) -> Bool {
+pub spec fn have_their_places(phrases: Phrases) -> Bool {
   every entry in listed(phrases) { entry.0.count_occurrences(placeholder) == entry.1 }
-}
-
-// Whether the phrases can be filled in, and no two look the same.
-pub spec fn are_usable(phrases: Phrases) -> Bool {
-  have_their_places(phrases) and every i, entry in listed(phrases) {
-    every j in 0..i {
-      phrase_as_seen(listed(phrases)[j].0) != phrase_as_seen(entry.0)
-    }
-  }
-}
-
-// Refuses phrases that would drop a number, or that a reader couldn't tell apart.
-pub fn check_phrases(phrases: Phrases) fails Problem {
-  claim succeeds == are_usable(phrases)
-  claim succeeds or fails :bad_phrase(_) or fails :ambiguous(_)
-
-  seen = every_kind.map(wording => phrase_as_seen(phrase_for(wording, phrases)))
-  for index, wording in every_kind {
-    phrase = phrase_for(wording, phrases)
-    if phrase.count(placeholder) != wording.numbers().size { fail :bad_phrase(phrase) }
-    if seen[..index].has(seen[index]) { fail :ambiguous(phrase) }
-  }
 }
 
 pub const every_kind: List<Wording> = [

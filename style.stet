@@ -1,10 +1,5 @@
 // The caller's choices about how labels look.
 
-import ./clashes { has_a_digit, is_clear_phrase, is_clear_prefix, is_clear_suffix }
-import ./look { Look, look_alike, looks_blank }
-import ./phrases { Phrases, are_usable, check_phrases, every_kind, listed, phrase_for }
-import ./problem { Problem }
-
 // A number of decimal places. This is the range that a Decimal allows.
 pub type Places = Int where 0 <= it <= 18
 
@@ -34,58 +29,24 @@ pub data Style {
   suffix_once: Bool = false,
 }
 
+// Each `{}` stands for a number, and the lower one comes first. Write these as raw strings, in
+// backticks. Each phrase must mean what its English default does.
+pub data Phrases {
+  any_value: Text = "any value",
+  only: Text = `{}`,
+  under: Text = `under {}`,
+  or_less: Text = `{} or less`,
+  over: Text = `over {}`,
+  or_more: Text = `{} or more`,
+  from_to: Text = `{} to {}`,
+  from_to_under: Text = `{} to under {}`,
+  over_to: Text = `over {} to {}`,
+  over_to_under: Text = `over {} and under {}`,
+}
+
+pub const placeholder = `{}`
+
 // Returns what follows the first number of a range. A label's last number always has the suffix.
 pub fn first_suffix(style: Style) -> Str {
   if style.suffix_once { "" } else { style.suffix }
-}
-
-// Whether a style has none of the faults that README.md lists. What counts as a clash with a number
-// is up to clashes.stet, which is only tested.
-pub spec fn is_usable(style: Style) -> Bool {
-  look = Look(style)
-  are_usable(style.phrases)
-    and has_usable_marks(style)
-    and is_clear_prefix(look)
-    and is_clear_suffix(look)
-    and every entry in listed(style.phrases) { is_clear_phrase(entry.0, look) }
-}
-
-spec fn has_usable_marks(style: Style) -> Bool {
-  required = [style.decimal_mark, style.minus_sign] + style.scales.map(scale => scale.suffix)
-  marks = required + [style.group_separator]
-  (every mark in required { not looks_blank(mark) }) and every i, mark in marks {
-    not has_a_digit(mark) and every j in 0..i { not look_alike(marks[j], mark) }
-  }
-}
-
-// Refuses a style in which two different labels could look the same, or a number could be misread.
-pub fn check_style(style: Style) fails Problem {
-  claim succeeds == is_usable(style)
-  claim succeeds or fails :bad_phrase(_) or fails :ambiguous(_)
-
-  check_phrases(style.phrases)
-  check_marks(style)
-  look = Look(style)
-  if not is_clear_prefix(look) { fail :ambiguous(style.prefix) }
-  if not is_clear_suffix(look) { fail :ambiguous(style.suffix) }
-  for wording in every_kind {
-    phrase = phrase_for(wording, style.phrases)
-    if not is_clear_phrase(phrase, look) { fail :ambiguous(phrase) }
-  }
-}
-
-fn check_marks(style: Style) fails Problem {
-  claim succeeds == has_usable_marks(style)
-  claim succeeds or fails :ambiguous(_)
-
-  var marks: List<Text> = [style.decimal_mark, style.minus_sign]
-  for scale in style.scales { marks.push(scale.suffix) }
-  if marks.first_where(mark => looks_blank(mark)) is some(blank) { fail :ambiguous(blank) }
-
-  marks.push(style.group_separator)
-  for index, mark in marks {
-    if has_a_digit(mark) or marks[..index].any(earlier => look_alike(earlier, mark)) {
-      fail :ambiguous(mark)
-    }
-  }
 }
