@@ -1,8 +1,8 @@
 // Chooses the scale and the precision that all the labels share.
 
-import ./clashes { runs_into_a_word }
 import ./cuts { Gap, are_in_order }
 import ./numerals { Notation, count_digits, digit_count }
+import ./scales { runs_into_a_word }
 import ./style { Places, Scale, Style }
 import ./wording { Wording, are_right, is_too_coarse, word_bands }
 

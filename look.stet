@@ -2,13 +2,9 @@
 
 import unicode
 
-pub fn looks_blank(text: Str) -> Bool { as_seen(text).is_blank() }
-
-pub fn look_alike(one: Str, other: Str) -> Bool { as_seen(one) == as_seen(other) }
-
-// What a reader can tell a phrase by. They can't count spaces, or see one at either end, or see
-// whether an accent is a character of its own.
-pub fn phrase_as_seen(phrase: Str) -> Text { unicode.words(unicode.nfc(as_seen(phrase))).join(" ") }
+// Text that came from `as_seen`, or a part of it. A parameter of this type needs such text, and a
+// plain Str takes the caller's own. It's only an alias, so the compiler can't tell them apart.
+pub type Seen = Str
 
 // Drops what's invisible, such as direction marks, and puts the plain form in place of such
 // characters as "．", "㎡" and a no-break space.
@@ -31,3 +27,11 @@ pub fn as_seen(text: Str) -> Text {
 
   seen
 }
+
+pub fn looks_blank(text: Str) -> Bool { as_seen(text).is_blank() }
+
+pub fn look_alike(one: Str, other: Str) -> Bool { as_seen(one) == as_seen(other) }
+
+// What a reader can tell a phrase by. They can't count spaces, or see one at either end, or see
+// whether an accent is a character of its own.
+pub fn phrase_as_seen(phrase: Str) -> Text { unicode.words(unicode.nfc(as_seen(phrase))).join(" ") }

@@ -1,9 +1,9 @@
 // Writes each cut on its own scale, for a style that sets `scale_each_cut`. Nothing is rounded.
 
-import ./clashes { runs_into_a_word }
 import ./cuts { Cut, Gap, are_in_order, is_above, position }
 import ./look { as_seen }
 import ./numerals { Notation, digits_of }
+import ./scales { runs_into_a_word }
 import ./style { Places, Scale, Style }
 import ./wording { Seam, Wording, are_right, is_single, word_highest, word_lowest, word_range }
 

@@ -1,7 +1,7 @@
 // The words around the numbers.
 
-import ./clashes { hides_a_sign, is_lone_dash }
 import ./numerals { Notation, numeral, write_number }
+import ./spacing { hides_a_sign, is_lone_dash }
 import ./style { Phrases, Style, first_suffix, placeholder }
 import ./wording { Wording }
 
