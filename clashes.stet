@@ -3,12 +3,11 @@
 //
 // These rules aim to refuse no more than that, so "Rs.5", "5kg", "5 per 1,000" and "5-9" all pass.
 
-import unicode
 import ./characters {
-  after_last_digit, before_first_digit, ends_with_a_letter, has_case, is_dash, is_hyphen, last_char,
-  make_one_word,
+  after_last_digit, before_first_digit, ends_with_a_letter, last_char, make_one_word,
 }
 import ./look { Seen, as_seen }
+import ./signs { ending_of, ends_with_a_minus, has_a_sign }
 import ./style { Style, first_suffix, placeholder }
 
 // The parts of a style that go on its numbers, each of them `as_seen`.
@@ -35,9 +34,7 @@ pub fn Look.new(style: Style) -> Look {
 }
 
 pub fn is_clear_prefix(look: Look) -> Bool {
-  is_clear_before(look.prefix, look)
-    and not look.prefix.contains(look.minus_sign)
-    and not look.prefix.chars.any(char => is_dash(char) or char == '+')
+  is_clear_before(look.prefix, look) and not has_a_sign(look.prefix, look.minus_sign)
 }
 
 pub fn is_clear_suffix(look: Look) -> Bool { is_clear_after(look.suffix, look) }
@@ -47,8 +44,7 @@ pub fn is_clear_phrase(phrase: Str, look: Look) -> Bool {
   (start, rest) = phrase.cut_text(placeholder)
   (words, closing) = (rest else return true).cut_text(placeholder)
   opening = as_seen(start)
-  not ends_with_a_sign(opening, look)
-    and not ends_with_a_plus(opening)
+  ending_of(opening, look.minus_sign) is :no_sign
     and is_clear_before(opening + look.prefix, look)
     and (closing is none or is_clear_between(as_seen(words), look))
     and is_clear_after(look.suffix + as_seen(closing else words), look)
@@ -57,62 +53,29 @@ pub fn is_clear_phrase(phrase: Str, look: Look) -> Bool {
 pub fn has_a_digit(text: Str) -> Bool { before_first_digit(as_seen(text)) is not none }
 
 fn is_clear_between(words: Seen, look: Look) -> Bool {
+  adds_a_sign = match ending_of(words, look.minus_sign) {
+    :no_sign => false
+    :sign => true
+    :bare_minus => not can_join_with_a_dash(look)
+  }
+
   between = look.first_suffix + words + look.prefix
   not words.is_blank()
-    and (not ends_with_a_sign(words, look) or is_range_dash(words, look))
-    and not ends_with_a_plus(words)
+    and not adds_a_sign
     and is_clear_before(between, look)
     and is_clear_after(between + "0", look)  // The 0 stands for the second number.
 }
 
-// A dash that touches both numbers, as in "5-9", isn't read as a sign.
-fn is_range_dash(words: Seen, look: Look) -> Bool {
-  split_at_sign(words, look) is some(("", _))
-    and can_precede_a_dash(look.first_suffix, look)
+// A dash that touches both numbers, as in "5-9", isn't read as a sign. This says whether one would
+// touch the first number, whichever scale that has.
+fn can_join_with_a_dash(look: Look) -> Bool {
+  can_precede_a_dash(look.first_suffix, look)
     and look.scales.all(scale => can_precede_a_dash(scale + look.first_suffix, look))
 }
 
 fn can_precede_a_dash(unit: Seen, look: Look) -> Bool {
-  split_at_sign(unit, look) is none and not (last_char(unit) is some(last) and last.is_space())
-}
-
-// A hyphen after a letter, as in "under-5", isn't read as a sign either.
-fn ends_with_a_sign(words: Seen, look: Look) -> Bool {
-  split_at_sign(words, look) is some((lead, sign))
-    and not (is_hyphen(sign) and ends_with_a_letter(lead))
-}
-
-// Returns what's before the sign that `text` ends with, and the sign. A currency may follow it, as
-// in "-$5", "-US$5" and "-€ 5".
-fn split_at_sign(text: Seen, look: Look) -> (Seen, Seen)? {
-  from text
-
-  if split_off_sign(text, look) is some(parts) { return parts }
-  (before_symbol, before_letters) = try before_currency(text)
-  split_off_sign(before_symbol, look) else split_off_sign(before_letters, look)
-}
-
-// Unlike a dash, a plus sign is never excused for joining two words or two numbers.
-fn ends_with_a_plus(words: Seen) -> Bool {
-  words.ends_with("+") or (before_currency(words) is some((_, lead)) and lead.ends_with("+"))
-}
-
-// If `text` ends with a currency, returns what's before its symbol, and what's before any letters
-// that go with that, as in "US$".
-fn before_currency(text: Seen) -> (Seen, Seen)? {
-  from text
-
-  var rest = unicode.split_suffix_where(text, char => char.is_space()).0
-  if unicode.category(try rest.next_back()) is not :currency_symbol { return none }
-  (rest, unicode.split_suffix_where(rest, has_case).0)
-}
-
-fn split_off_sign(text: Seen, look: Look) -> (Seen, Seen)? {
-  from text
-
-  if text.strip_suffix(look.minus_sign) is some(lead) { return (lead, text[lead.size..]) }
-  var lead = text
-  if is_dash(try lead.next_back()) { (lead, text[lead.size..]) } else { none }
+  not ends_with_a_minus(unit, look.minus_sign)
+    and not (last_char(unit) is some(last) and last.is_space())
 }
 
 // Whether text can come just before a number's digits, without adding to them or making them a
