@@ -2,7 +2,7 @@
 
 import ./cuts { Gap, are_in_order }
 import ./numerals { Notation, count_digits, digit_count }
-import ./scales { runs_into_a_word }
+import ./scales { runs_into_what_follows }
 import ./style { Places, Scale, Style }
 import ./wording { Wording, are_right, is_too_coarse, word_bands }
 
@@ -53,7 +53,7 @@ spec fn option(index: Int, gaps: [Gap], places: Places, style: Style) -> Layout?
   }
 
   scale = style.scales[index - 1]
-  if places + scale.zeros > 18 or runs_into_a_word(scale, style) { return none }
+  if places + scale.zeros > 18 or runs_into_what_follows(scale, style) { return none }
   scaled = round_off(gaps, Notation { places, scale }, places + scale.zeros)
   if suits_its_scale(scaled, places + scale.zeros) { scaled } else { none }
 }
@@ -91,7 +91,7 @@ pub fn choose_layout(gaps: [Gap], places: Places, style: Style) -> Layout {
     scaled = round_off(gaps, Notation { places, scale }, scale_zeros)
     if reads_well(scaled, scale_zeros)
         and total_digits(scaled, style) < total_digits(best, style)
-        and not runs_into_a_word(scale, style) {
+        and not runs_into_what_follows(scale, style) {
       best = scaled
       spec chosen = index + 1
     }

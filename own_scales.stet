@@ -3,7 +3,7 @@
 import ./cuts { Cut, Gap, are_in_order, is_above, position }
 import ./look { as_seen }
 import ./numerals { Notation, digits_of }
-import ./scales { runs_into_a_word }
+import ./scales { runs_into_what_follows }
 import ./style { Places, Scale, Style }
 import ./wording { Seam, Wording, are_right, is_single, word_highest, word_lowest, word_range }
 
@@ -73,7 +73,7 @@ spec fn is_allowed(notation: Notation, places: Places, style: Style) -> Bool {
 }
 
 spec fn is_offered(scale: Scale, style: Style) -> Bool {
-  style.scales.has(scale) and not runs_into_a_word(scale, style)
+  style.scales.has(scale) and not runs_into_what_follows(scale, style)
 }
 
 // Whether an edge names the values beside its cut, or else the cut itself with its real owner.
@@ -103,7 +103,7 @@ pub fn draft_labels(cuts: [Cut<Int>], gaps: [Gap], places: Places, style: Style)
 
   claim are_right_and_plain(result, cuts, gaps, places, style)
 
-  scales = style.scales.filter(scale => not runs_into_a_word(scale, style))
+  scales = style.scales.filter(scale => not runs_into_what_follows(scale, style))
   prove every scale in scales { is_offered(scale, style) }
   edges = settle_cuts(cuts, gaps, scales, places, style)
   List.filled_by(gaps.size + 1, band => draft_label(band, gaps, edges, scales, places, style))

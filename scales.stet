@@ -8,9 +8,9 @@ import ./look { Seen, as_seen }
 import ./phrases { every_kind, phrase_for }
 import ./style { Scale, Style, first_suffix, placeholder }
 
-// Whether a scale would join the letters after it in some label, as in "5km²" or "5千米²" for
-// 5,000m².
-pub fn runs_into_a_word(scale: Scale, style: Style) -> Bool {
+// Whether, in some label, a scale would make one word with the letters after it, as in "5km²" for
+// 5,000m², or would share their power, as in "5千米²".
+pub fn runs_into_what_follows(scale: Scale, style: Style) -> Bool {
   seen = as_seen(scale.suffix)
   for wording in every_kind {
     count = wording.numbers().size

@@ -16,7 +16,7 @@ const short_scales: List<Scale> = [
 pub data Style {
   phrases: Phrases = Phrases {},
   prefix: Text = "",       // Goes before each number, and after its sign, as in -$5.
-  suffix: Text = "",       // Goes after each number, as in 5%.
+  suffix: Text = "",       // Goes after each number, as in 5%, unless `suffix_once` is set.
   min_places: Places = 0,  // With 2, prices read "5.00 to 9.99" and not "5 to under 10".
   // At most one is used, unless `scale_each_cut` is set. With none, numbers are written in full.
   scales: List<Scale> = short_scales,

@@ -1,7 +1,9 @@
 // Decides what each label says, as numbers and not yet as text.
 //
 // A label may name any number in the gap between two neighboring values without moving either, so
-// that's where numbers are shortened. They're all rounded to one unit, such as 1 or 1,000.
+// that's where numbers are shortened. With a shared scale, `word_bands` rounds them all to one
+// unit, such as 1 or 1,000. With a scale for each cut, own_scales.stet chooses them and rounds
+// nothing.
 
 import ./cuts { Gap, Side, are_in_order, round_down }
 
