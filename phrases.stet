@@ -1,9 +1,76 @@
-// The words around the numbers.
+// Writes a label, by putting its numbers into the phrase for its wording.
+
+part proofs/suffixes
 
 import ./numerals { Notation, numeral, write_number }
 import ./spacing { hides_a_sign, is_lone_dash }
 import ./style { Phrases, Style, first_suffix, placeholder }
 import ./wording { Wording }
+
+// One wording of each kind, for going through all of a style's phrases. The numbers are made up,
+// since a wording can't be written without them, and all that matters is how many there are.
+pub const every_kind: List<Wording> = [
+  :any_value,
+  :only(0),
+  :under(0),
+  :or_less(0),
+  :over(0),
+  :or_more(0),
+  :from_to(0, 1),
+  :from_to_under(0, 1),
+  :over_to(0, 1),
+  :over_to_under(0, 1),
+]
+
+pub fn phrase_for(wording: Wording, phrases: Phrases) -> Str {
+  match wording {
+    :any_value => phrases.any_value
+    :only(_) => phrases.only
+    :under(_) => phrases.under
+    :or_less(_) => phrases.or_less
+    :over(_) => phrases.over
+    :or_more(_) => phrases.or_more
+    :from_to(_, _) => phrases.from_to
+    :from_to_under(_, _) => phrases.from_to_under
+    :over_to(_, _) => phrases.over_to
+    :over_to_under(_, _) => phrases.over_to_under
+  }
+}
+
+// Returns the label for a wording. Its first or only number is in the `first` notation.
+pub fn spell(wording: Wording, first: Notation, second: Notation, style: Style) -> Text {
+  proved require have_their_places(style.phrases)
+  claim result == label_text(wording, first, second, style)
+
+  numbers = wording.numbers()
+  var label = "", rest = phrase_for(wording, style.phrases)
+  for index, number in numbers {
+    invariant label + rest_filled(
+      rest,
+      numbers[index..],
+      if index == 0 { first } else { second },
+      second,
+      style,
+      index > 0 and numbers[index - 1] < 0,
+    ) == label_text(wording, first, second, style)
+    invariant rest.count_occurrences(placeholder) == numbers.size - index
+
+    (words, after) = rest.cut_text(placeholder)
+    follows_a_negative = index > 0 and numbers[index - 1] < 0
+    if follows_a_negative and is_lone_dash(words) {
+      label.add(" {words} ")
+    } else {
+      label.add(words)
+    }
+
+    if number < 0 and hides_a_sign(words, style) { label.add(" ") }
+    label.add(write_number(number, if index == 0 { first } else { second }, style))
+    label.add(if index == numbers.size - 1 { style.suffix } else { first_suffix(style) })
+    rest = after else panic("check_phrases has counted the placeholders")
+  }
+
+  label + rest
+}
 
 // The text of a label: the caller's phrase for its wording, with its numbers in their places.
 pub spec fn label_text(wording: Wording, first: Notation, second: Notation, style: Style) -> [u8] {
@@ -53,129 +120,6 @@ spec fn rest_filled(
     + rest_filled(phrase[at + 2..], numbers[1..], later, later, style, number < 0)
 }
 
-// A label never loses its unit: it ends with its last number, the suffix and the phrase's last
-// words.
-pub proof fn the_suffix_follows_the_last_number(
-  wording: Wording,
-  first: Notation,
-  second: Notation,
-  style: Style,
-) {
-  require have_their_places(style.phrases)
-  claim if wording.numbers().last() is some(last) {
-    label_text(wording, first, second, style).ends_with(
-      numeral(last, if wording.numbers().size == 1 { first } else { second }, style)
-        + style.suffix
-        + closing_words(phrase_for(wording, style.phrases))
-    )
-  }
-
-  if not wording.numbers().is_empty() {
-    filled_ends_with_the_suffix(
-      phrase_for(wording, style.phrases),
-      wording.numbers(),
-      first,
-      second,
-      style,
-      false,
-    )
-  }
-}
-
-proof fn filled_ends_with_the_suffix(
-  phrase: Str,
-  numbers: [Int],
-  first: Notation,
-  later: Notation,
-  style: Style,
-  follows_a_negative: Bool,
-) {
-  require 0 < numbers.size == phrase.count_occurrences(placeholder)
-  decreases numbers.size
-  claim rest_filled(phrase, numbers, first, later, style, follows_a_negative).ends_with(
-    numeral(numbers[numbers.size - 1], if numbers.size == 1 { first } else { later }, style)
-      + style.suffix
-      + closing_words(phrase)
-  )
-
-  if numbers.size > 1 and phrase.find_bytes(`{}`) is some(at) {
-    filled_ends_with_the_suffix(phrase[at + 2..], numbers[1..], later, later, style, numbers[0] < 0)
-  }
-}
-
-// What comes after a phrase's last placeholder.
-spec fn closing_words(phrase: Str) -> [u8] {
-  decreases phrase.size
-
-  at = phrase.find_bytes(`{}`) else return phrase
-  closing_words(phrase[at + 2..])
-}
-
-// All that `suffix_once` does to a wording's text is to take one suffix out of a range.
-pub proof fn only_a_range_loses_a_suffix(
-  wording: Wording,
-  first: Notation,
-  second: Notation,
-  style: Style,
-) {
-  require have_their_places(style.phrases)
-
-  spec off = label_text(wording, first, second, Style { ..style, suffix_once: false })
-  spec on = label_text(wording, first, second, Style { ..style, suffix_once: true })
-  claim if wording.numbers().size < 2 or style.suffix.is_empty() { on == off }
-  claim if wording.numbers().size == 2 { on.size == off.size - style.suffix.size }
-}
-
-// Returns the label for a wording. Its first or only number is in the `first` notation.
-pub fn spell(wording: Wording, first: Notation, second: Notation, style: Style) -> Text {
-  proved require have_their_places(style.phrases)
-  claim result == label_text(wording, first, second, style)
-
-  numbers = wording.numbers()
-  var label = "", rest = phrase_for(wording, style.phrases)
-  for index, number in numbers {
-    invariant label + rest_filled(
-      rest,
-      numbers[index..],
-      if index == 0 { first } else { second },
-      second,
-      style,
-      index > 0 and numbers[index - 1] < 0,
-    ) == label_text(wording, first, second, style)
-    invariant rest.count_occurrences(placeholder) == numbers.size - index
-
-    (words, after) = rest.cut_text(placeholder)
-    follows_a_negative = index > 0 and numbers[index - 1] < 0
-    if follows_a_negative and is_lone_dash(words) {
-      label.add(" {words} ")
-    } else {
-      label.add(words)
-    }
-
-    if number < 0 and hides_a_sign(words, style) { label.add(" ") }
-    label.add(write_number(number, if index == 0 { first } else { second }, style))
-    label.add(if index == numbers.size - 1 { style.suffix } else { first_suffix(style) })
-    rest = after else panic("check_phrases has counted the placeholders")
-  }
-
-  label + rest
-}
-
-pub fn phrase_for(wording: Wording, phrases: Phrases) -> Str {
-  match wording {
-    :any_value => phrases.any_value
-    :only(_) => phrases.only
-    :under(_) => phrases.under
-    :or_less(_) => phrases.or_less
-    :over(_) => phrases.over
-    :or_more(_) => phrases.or_more
-    :from_to(_, _) => phrases.from_to
-    :from_to_under(_, _) => phrases.from_to_under
-    :over_to(_, _) => phrases.over_to
-    :over_to_under(_, _) => phrases.over_to_under
-  }
-}
-
 // Each phrase, and how many numbers it names. This is for claims, so that they don't depend on
 // `phrase_for` or `every_kind`.
 pub spec fn listed(phrases: Phrases) -> [([u8], Int)] {
@@ -197,16 +141,3 @@ pub spec fn listed(phrases: Phrases) -> [([u8], Int)] {
 pub spec fn have_their_places(phrases: Phrases) -> Bool {
   every entry in listed(phrases) { entry.0.count_occurrences(placeholder) == entry.1 }
 }
-
-pub const every_kind: List<Wording> = [
-  :any_value,
-  :only(0),
-  :under(0),
-  :or_less(0),
-  :over(0),
-  :or_more(0),
-  :from_to(0, 1),
-  :from_to_under(0, 1),
-  :over_to(0, 1),
-  :over_to_under(0, 1),
-]
