@@ -45,7 +45,7 @@ pub fn spell(wording: Wording, first: Notation, second: Notation, style: Style) 
   numbers = wording.numbers()
   var label = "", rest = phrase_for(wording, style.phrases)
   for index, number in numbers {
-    invariant label + rest_filled(
+    invariant label + filled(
       rest,
       numbers[index..],
       if index == 0 { first } else { second },
@@ -75,49 +75,42 @@ pub fn spell(wording: Wording, first: Notation, second: Notation, style: Style) 
 // The text of a label: the caller's phrase for its wording, with its numbers in their places.
 pub spec fn label_text(wording: Wording, first: Notation, second: Notation, style: Style) -> [u8] {
   phrases = style.phrases
-  match wording {
-    :any_value => phrases.any_value
-    :only(at) => filled(phrases.only, [at], first, second, style)
-    :under(high) => filled(phrases.under, [high], first, second, style)
-    :or_less(high) => filled(phrases.or_less, [high], first, second, style)
-    :over(low) => filled(phrases.over, [low], first, second, style)
-    :or_more(low) => filled(phrases.or_more, [low], first, second, style)
-    :from_to(low, high) => filled(phrases.from_to, [low, high], first, second, style)
-    :from_to_under(low, high) => filled(phrases.from_to_under, [low, high], first, second, style)
-    :over_to(low, high) => filled(phrases.over_to, [low, high], first, second, style)
-    :over_to_under(low, high) => filled(phrases.over_to_under, [low, high], first, second, style)
+  (phrase, numbers) = match wording {
+    :any_value => return phrases.any_value
+    :only(at) => (phrases.only, [at])
+    :under(high) => (phrases.under, [high])
+    :or_less(high) => (phrases.or_less, [high])
+    :over(low) => (phrases.over, [low])
+    :or_more(low) => (phrases.or_more, [low])
+    :from_to(low, high) => (phrases.from_to, [low, high])
+    :from_to_under(low, high) => (phrases.from_to_under, [low, high])
+    :over_to(low, high) => (phrases.over_to, [low, high])
+    :over_to_under(low, high) => (phrases.over_to_under, [low, high])
   }
+
+  filled(phrase, numbers, first, second, style, follows_a_negative: false)
 }
 
+// A phrase, or what's left of one, with `numbers` in its places. `follows_a_negative` says that it
+// comes straight after a number that's below zero.
 spec fn filled(
   phrase: Str,
   numbers: [Int],
   first: Notation,
-  later: Notation,
-  style: Style,
-) -> [u8] {
-  rest_filled(phrase, numbers, first, later, style, false)
-}
-
-// The same for what's left of a phrase, which may come after a number.
-spec fn rest_filled(
-  phrase: Str,
-  numbers: [Int],
-  first: Notation,
-  later: Notation,
+  second: Notation,
   style: Style,
   follows_a_negative: Bool,
 ) -> [u8] {
   decreases numbers.size
 
   number = numbers.first() else return phrase
-  at = phrase.find_bytes(`{}`) else return phrase
+  at = phrase.find_bytes(placeholder) else return phrase
   words = phrase[..at]
   (if follows_a_negative and is_lone_dash(words) { " ".bytes + words + " " } else { words.bytes })
     + (if number < 0 and hides_a_sign(words, style) { " ".bytes } else { [] })
     + numeral(number, first, style)
     + (if style.suffix_once and numbers.size > 1 { [] } else { style.suffix.bytes })
-    + rest_filled(phrase[at + 2..], numbers[1..], later, later, style, number < 0)
+    + filled(phrase[at + placeholder.size..], numbers[1..], second, second, style, number < 0)
 }
 
 // Each phrase, and how many numbers it names. This is for claims, so that they don't depend on

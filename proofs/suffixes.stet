@@ -26,7 +26,7 @@ pub proof fn the_suffix_follows_the_last_number(
       first,
       second,
       style,
-      false,
+      follows_a_negative: false,
     )
   }
 }
@@ -35,20 +35,27 @@ proof fn filled_ends_with_the_suffix(
   phrase: Str,
   numbers: [Int],
   first: Notation,
-  later: Notation,
+  second: Notation,
   style: Style,
   follows_a_negative: Bool,
 ) {
   require 0 < numbers.size == phrase.count_occurrences(placeholder)
   decreases numbers.size
-  claim rest_filled(phrase, numbers, first, later, style, follows_a_negative).ends_with(
-    numeral(numbers[numbers.size - 1], if numbers.size == 1 { first } else { later }, style)
+  claim filled(phrase, numbers, first, second, style, follows_a_negative).ends_with(
+    numeral(numbers[numbers.size - 1], if numbers.size == 1 { first } else { second }, style)
       + style.suffix
       + closing_words(phrase)
   )
 
-  if numbers.size > 1 and phrase.find_bytes(`{}`) is some(at) {
-    filled_ends_with_the_suffix(phrase[at + 2..], numbers[1..], later, later, style, numbers[0] < 0)
+  if numbers.size > 1 and phrase.find_bytes(placeholder) is some(at) {
+    filled_ends_with_the_suffix(
+      phrase[at + placeholder.size..],
+      numbers[1..],
+      second,
+      second,
+      style,
+      numbers[0] < 0,
+    )
   }
 }
 
@@ -56,8 +63,8 @@ proof fn filled_ends_with_the_suffix(
 spec fn closing_words(phrase: Str) -> [u8] {
   decreases phrase.size
 
-  at = phrase.find_bytes(`{}`) else return phrase
-  closing_words(phrase[at + 2..])
+  at = phrase.find_bytes(placeholder) else return phrase
+  closing_words(phrase[at + placeholder.size..])
 }
 
 // All that `suffix_once` does to a wording's text is to take one suffix out of a range.
