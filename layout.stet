@@ -2,7 +2,7 @@
 
 import ./cuts { Gap, are_in_order }
 import ./numerals { Notation, count_digits, digit_count }
-import ./scales { runs_into_what_follows }
+import ./scales { runs_into_what_follows, zeros_in_units }
 import ./style { Places, Scale, Style }
 import ./wording { Wording, are_right, is_too_coarse, word_bands }
 
@@ -86,8 +86,7 @@ pub fn choose_layout(gaps: [Gap], places: Places, style: Style) -> Layout {
   for index, scale in style.scales {
     invariant wins(best, chosen, index, gaps, places, style)
 
-    // Beyond this range, one of the scale is more units than an Int can count.
-    scale_zeros = Places.of(places + scale.zeros) else continue
+    scale_zeros = zeros_in_units(scale, places) else continue
     scaled = round_off(gaps, Notation { places, scale }, scale_zeros)
     if reads_well(scaled, scale_zeros)
         and total_digits(scaled, style) < total_digits(best, style)

@@ -3,7 +3,7 @@
 import ./cuts { Cut, Gap, are_in_order, is_above, position }
 import ./look { as_seen }
 import ./numerals { Notation, digits_of }
-import ./scales { runs_into_what_follows }
+import ./scales { runs_into_what_follows, zeros_in_units }
 import ./style { Places, Scale, Style }
 import ./wording { Seam, Wording, are_right, is_single, word_highest, word_lowest, word_range }
 
@@ -198,8 +198,7 @@ fn own_notation(units: Int, scales: [Scale], places: Places, style: Style) -> No
 }
 
 fn reaches(units: Int, scale: Scale, places: Places) -> Bool {
-  // Beyond this range, one of the scale is more units than an Int can count.
-  Places.of(places + scale.zeros) is some(zeros) and i128(units).abs() >= 10.pow(zeros)
+  zeros_in_units(scale, places) is some(zeros) and i128(units).abs() >= 10.pow(zeros)
 }
 
 // The labels name the values beside a cut, unless one of those shows more places than the cut does.

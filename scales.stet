@@ -6,7 +6,11 @@ import ./characters {
 }
 import ./look { Seen, as_seen }
 import ./phrases { every_kind, phrase_for }
-import ./style { Scale, Style, first_suffix, placeholder }
+import ./style { Places, Scale, Style, first_suffix, placeholder }
+
+// Returns how many zeros one of a scale has, when it's counted in units of the data's last place.
+// It's none if that's more units than an Int can count, so that no number reaches the scale.
+pub fn zeros_in_units(scale: Scale, places: Places) -> Places? { Places.of(places + scale.zeros) }
 
 // Whether, in some label, a scale would make one word with the letters after it, as in "5km²" for
 // 5,000m², or would share their power, as in "5千米²".
