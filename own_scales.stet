@@ -24,8 +24,8 @@ pub spec fn are_right_and_plain(
   are_right(drafts.map(draft => draft.wording), gaps, 1) and every draft in drafts {
     names_real_numbers(draft.wording, cuts, gaps)
       and not invites_a_borrowed_scale(draft, style)
-      and is_allowed(draft.first, places, style)
-      and is_allowed(draft.second, places, style)
+      and is_safe_in_style(draft.first, places, style)
+      and is_safe_in_style(draft.second, places, style)
   }
 }
 
@@ -68,12 +68,12 @@ spec fn invites_a_borrowed_scale(draft: Draft, style: Style) -> Bool {
     })
 }
 
-spec fn is_allowed(notation: Notation, places: Places, style: Style) -> Bool {
-  notation.places == places and if notation.scale is some(scale) { is_offered(scale, style) }
-}
-
-spec fn is_offered(scale: Scale, style: Style) -> Bool {
-  style.scales.has(scale) and not runs_into_what_follows(scale, style)
+// Whether a notation has no scale, or one of the style's that doesn't run into what follows it.
+spec fn is_safe_in_style(notation: Notation, places: Places, style: Style) -> Bool {
+  notation.places == places
+    and if notation.scale is some(scale) {
+      style.scales.has(scale) and not runs_into_what_follows(scale, style)
+    }
 }
 
 // Whether an edge names the values beside its cut, or else the cut itself with its real owner.
@@ -104,7 +104,10 @@ pub fn draft_labels(cuts: [Cut<Int>], gaps: [Gap], places: Places, style: Style)
   claim are_right_and_plain(result, cuts, gaps, places, style)
 
   scales = style.scales.filter(scale => not runs_into_what_follows(scale, style))
-  prove every scale in scales { is_offered(scale, style) }
+  prove every scale in scales {
+    style.scales.has(scale) and not runs_into_what_follows(scale, style)
+  }
+
   edges = settle_cuts(cuts, gaps, scales, places, style)
   List.filled_by(gaps.size + 1, band => draft_label(band, gaps, edges, scales, places, style))
 }
@@ -120,7 +123,7 @@ fn settle_cuts(
   require gaps.size == cuts.size
   claim result.size == cuts.size
   claim every index in 0..result.size { is_settled(index, result, cuts, gaps, style) }
-  claim every edge in result { is_among(edge.notation, scales, places) }
+  claim every edge in result { takes_its_scale_from(edge.notation, scales, places) }
 
   var edges = List<Edge>()
   for index, cut in cuts {
@@ -137,7 +140,8 @@ fn settle_cuts(
   edges
 }
 
-spec fn is_among(notation: Notation, scales: [Scale], places: Places) -> Bool {
+// Whether a notation has no scale, or one of `scales`.
+spec fn takes_its_scale_from(notation: Notation, scales: [Scale], places: Places) -> Bool {
   notation.places == places and if notation.scale is some(scale) { scales.has(scale) }
 }
 
@@ -186,7 +190,7 @@ fn in_full(places: Places) -> Notation { Notation { places, scale: none } }
 // A number takes the largest scale that it reaches, if that makes it much shorter, as with "1.5k"
 // and not "1.25k". No smaller scale is tried, since nobody writes "1,234k".
 fn own_notation(units: Int, scales: [Scale], places: Places, style: Style) -> Notation {
-  claim is_among(result, scales, places)
+  claim takes_its_scale_from(result, scales, places)
 
   reached = scales.filter(scale => reaches(units, scale, places))
   scale = reached.max_by(scale => scale.zeros) else return in_full(places)
