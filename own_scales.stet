@@ -5,7 +5,9 @@ import ./look { as_seen }
 import ./numerals { Notation, digits_of }
 import ./scales { runs_into_what_follows, zeros_in_units }
 import ./style { Places, Scale, Style }
-import ./wording { Seam, Wording, are_right, is_single, word_highest, word_lowest, word_range }
+import ./wording {
+  Seam, Wording, are_right, is_single, range_numbers, word_highest, word_lowest, word_range,
+}
 
 // What a label says, and how its numbers are written. One that's alone has both notations.
 pub data Draft { wording: Wording, first: Notation, second: Notation }
@@ -130,7 +132,7 @@ fn settle_cuts(
     gap = gaps[index]
     edge = write_cut(cut, gap, own_notation(position(cut), scales, places, style), style)
     ends_a_range = index > 0 and gaps[index - 1].first != gap.last
-    if ends_a_range and lends_its_scale(edge, edges[index - 1], style) {
+    if ends_a_range and borrows_a_scale(edges[index - 1], edge, style) {
       edges.push(write_cut(cut, gap, in_full(places), style))
     } else {
       edges.push(edge)
@@ -224,17 +226,10 @@ fn write_cut(cut: Cut<Int>, gap: Gap, notation: Notation, style: Style) -> Edge 
 // Whether a reader might carry the scale at the top of a range back to its first number, and so
 // take "100 to under 500k" to start at 100k. Where scales combine, they might carry just its end,
 // and take "de 2 mil a 5 mil millones" to start at 2 mil millones.
-fn lends_its_scale(upper: Edge, lower: Edge, style: Style) -> Bool {
+fn borrows_a_scale(lower: Edge, upper: Edge, style: Style) -> Bool {
   claim result == invites_a_borrowed_scale(draft_range(lower, upper), style)
 
-  low = match lower.seam {
-    :apart(_, at) | :starts_at(at) | :ends_at(at) => at
-  }
-
-  high = match upper.seam {
-    :apart(at, _) | :starts_at(at) | :ends_at(at) => at
-  }
-
+  (low, high) = range_numbers(lower.seam, upper.seam)
   scale = upper.notation.scale else return false
   if low == 0 or high == 0 or lower.notation.scale == scale { return false }
   if lower.notation.scale is none and stays_lower(low, scale, high) { return true }

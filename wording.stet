@@ -190,11 +190,22 @@ pub fn word_highest(seam: Seam, owner: Side) -> Wording {
 }
 
 pub fn word_range(lower: Seam, upper: Seam) -> Wording {
+  (low, high) = range_numbers(lower, upper)
   match (lower, upper) {
-    (:apart(_, low) | :starts_at(low), :apart(high, _) | :ends_at(high)) => :from_to(low, high)
-    (:apart(_, low) | :starts_at(low), :starts_at(high)) => :from_to_under(low, high)
-    (:ends_at(low), :apart(high, _) | :ends_at(high)) => :over_to(low, high)
-    (:ends_at(low), :starts_at(high)) => :over_to_under(low, high)
+    (:apart(_, _) | :starts_at(_), :apart(_, _) | :ends_at(_)) => :from_to(low, high)
+    (:apart(_, _) | :starts_at(_), :starts_at(_)) => :from_to_under(low, high)
+    (:ends_at(_), :apart(_, _) | :ends_at(_)) => :over_to(low, high)
+    (:ends_at(_), :starts_at(_)) => :over_to_under(low, high)
+  }
+}
+
+// Returns the two numbers that the range between two seams names.
+pub fn range_numbers(lower: Seam, upper: Seam) -> (Int, Int) {
+  match (lower, upper) {
+    (
+      :apart(_, low) | :starts_at(low) | :ends_at(low),
+      :apart(high, _) | :starts_at(high) | :ends_at(high),
+    ) => (low, high)
   }
 }
 
