@@ -105,6 +105,17 @@ pub fn find_gaps(cuts: [Cut<Int>], step: Int) -> List<Gap> fails Problem {
   })
 }
 
+// Returns a band's value, if it holds just one.
+pub fn only_value(gaps: [Gap], band: Int) -> Int? {
+  require 0 <= band <= gaps.size
+
+  if 0 < band < gaps.size and gaps[band - 1].first == gaps[band].last {
+    gaps[band].last
+  } else {
+    none
+  }
+}
+
 pub fn position(cut: Cut<Int>) -> Int {
   match cut {
     :starts_at(at) | :ends_at(at) => at

@@ -1,13 +1,11 @@
 // Writes each cut on its own scale, for a style that sets `scale_each_cut`. Nothing is rounded.
 
-import ./cuts { Cut, Gap, are_in_order, is_above, position }
+import ./cuts { Cut, Gap, are_in_order, is_above, only_value, position }
 import ./look { as_seen }
 import ./numerals { Notation, digits_of }
 import ./scales { runs_into_what_follows, zeros_in_units }
 import ./style { Places, Scale, Style }
-import ./wording {
-  Seam, Wording, are_right, is_single, range_numbers, word_highest, word_lowest, word_range,
-}
+import ./wording { Seam, Wording, are_right, is_single, range_numbers, word_between }
 
 // What a label says, and how its numbers are written. One that's alone has both notations.
 pub data Draft { wording: Wording, first: Notation, second: Notation }
@@ -81,7 +79,7 @@ spec fn is_safe_in_style(notation: Notation, places: Places, style: Style) -> Bo
 // Whether an edge names the values beside its cut, or else the cut itself with its real owner.
 spec fn is_edge_at(edge: Edge, cut: Cut<Int>, gap: Gap) -> Bool {
   match edge.seam {
-    :apart(last, first) => last == gap.last and first == gap.first
+    :apart(last, first, _) => last == gap.last and first == gap.first
     :starts_at(at) => cut == :starts_at(at)
     :ends_at(at) => cut == :ends_at(at)
   }
@@ -94,6 +92,14 @@ spec fn is_settled(index: Int, edges: [Edge], cuts: [Cut<Int>], gaps: [Gap], sty
     and (index == 0
       or is_single(gaps, index)
       or not invites_a_borrowed_scale(draft_range(edges[index - 1], edges[index]), style))
+}
+
+spec fn draft_range(lower: Edge, upper: Edge) -> Draft {
+  Draft {
+    wording: word_between(lower.seam, upper.seam),
+    first: lower.notation,
+    second: upper.notation,
+  }
 }
 
 pub fn draft_labels(cuts: [Cut<Int>], gaps: [Gap], places: Places, style: Style) -> List<Draft> {
@@ -131,7 +137,7 @@ fn settle_cuts(
   for index, cut in cuts {
     gap = gaps[index]
     edge = write_cut(cut, gap, own_notation(position(cut), scales, places, style), style)
-    ends_a_range = index > 0 and gaps[index - 1].first != gap.last
+    ends_a_range = index > 0 and only_value(gaps, index) is none
     if ends_a_range and borrows_a_scale(edges[index - 1], edge, style) {
       edges.push(write_cut(cut, gap, in_full(places), style))
     } else {
@@ -157,34 +163,17 @@ fn draft_label(
 ) -> Draft {
   require edges.size == gaps.size, 0 <= band <= gaps.size
 
-  if gaps.is_empty() { return in_one_notation(:any_value, in_full(places)) }
-  if band == 0 {
-    return in_one_notation(word_lowest(edges[0].seam, gaps[0].owner), edges[0].notation)
+  if only_value(gaps, band) is some(value) {
+    notation = own_notation(value, scales, places, style)
+    return Draft { wording: :only(value), first: notation, second: notation }
   }
 
-  lower = edges[band - 1]
-  if band == gaps.size {
-    return in_one_notation(word_highest(lower.seam, gaps[band - 1].owner), lower.notation)
-  }
-
-  last = gaps[band].last
-  if gaps[band - 1].first == last {
-    return in_one_notation(:only(last), own_notation(last, scales, places, style))
-  }
-
-  draft_range(lower, edges[band])
-}
-
-fn draft_range(lower: Edge, upper: Edge) -> Draft {
+  (lower, upper) = (edges.get(band - 1), edges.get(band))
   Draft {
-    wording: word_range(lower.seam, upper.seam),
-    first: lower.notation,
-    second: upper.notation,
+    wording: word_between(lower?.seam, upper?.seam),
+    first: (lower else upper)?.notation else in_full(places),
+    second: (upper else lower)?.notation else in_full(places),
   }
-}
-
-fn in_one_notation(wording: Wording, notation: Notation) -> Draft {
-  Draft { wording, first: notation, second: notation }
 }
 
 fn in_full(places: Places) -> Notation { Notation { places, scale: none } }
@@ -214,7 +203,7 @@ fn write_cut(cut: Cut<Int>, gap: Gap, notation: Notation, style: Style) -> Edge 
   most = places_shown(position(cut), notation, style)
   if places_shown(gap.last, notation, style) <= most
       and places_shown(gap.first, notation, style) <= most {
-    return Edge { seam: :apart(gap.last, gap.first), notation }
+    return Edge { seam: :apart(gap.last, gap.first, gap.owner), notation }
   }
 
   match cut {

@@ -5,7 +5,7 @@
 // unit, such as 1 or 1,000. With a scale for each cut, own_scales.stet chooses them and rounds
 // nothing.
 
-import ./cuts { Gap, Side, are_in_order, round_down }
+import ./cuts { Gap, Side, are_in_order, only_value, round_down }
 
 pub type Wording =
   | any_value
@@ -33,9 +33,9 @@ pub fn Wording.numbers(self) -> List<Int> {
 
 // How the two labels beside a cut meet.
 pub type Seam =
-  | apart(Int, Int)  // "to 4" and "5 to"
-  | starts_at(Int)   // "to under 5" and "5 to"
-  | ends_at(Int)     // "to 5" and "over 5 to"
+  | apart(Int, Int, Side)  // "to 4" and "5 to", and the side that owns the cut
+  | starts_at(Int)         // "to under 5" and "5 to"
+  | ends_at(Int)           // "to 5" and "over 5 to"
 
 // Whether a reader would say that a value belongs under a label.
 pub spec fn fits(value: Int, wording: Wording) -> Bool {
@@ -155,46 +155,50 @@ fn word_band(gaps: [Gap], band: Int, unit: Int) -> Wording? {
     right_wording_has_round_ends(wording, gaps, band, unit)
   }
 
-  if gaps.is_empty() { return :any_value }
-  if band == 0 {
-    return word_lowest(try find_seam(gaps[0], unit), gaps[0].owner)
-  }
-
-  lower = gaps[band - 1]
-  if band == gaps.size { return word_highest(try find_seam(lower, unit), lower.owner) }
-
   // A single value is never rounded, since no value would then fit its label.
-  if lower.first == gaps[band].last {
-    return if lower.first % unit == 0 { :only(lower.first) } else { none }
+  if only_value(gaps, band) is some(value) {
+    return if value % unit == 0 { :only(value) } else { none }
   }
 
-  word_range(try find_seam(lower, unit), try find_seam(gaps[band], unit))
+  lower: Seam? = if band > 0 { try find_seam(gaps[band - 1], unit) } else { none }
+  upper: Seam? = if band < gaps.size { try find_seam(gaps[band], unit) } else { none }
+  word_between(lower, upper)
+}
+
+// Words a band that holds several values, from the seams at its ends. An open end has none.
+pub fn word_between(lower: Seam?, upper: Seam?) -> Wording {
+  match (lower, upper) {
+    (none, none) => :any_value
+    (none, some(end)) => word_lowest(end)
+    (some(start), none) => word_highest(start)
+    (some(start), some(end)) => word_range(start, end)
+  }
 }
 
 // Where there's a choice, an open end follows the owner of its cut, so it names the caller's
 // number.
-pub fn word_lowest(seam: Seam, owner: Side) -> Wording {
+fn word_lowest(seam: Seam) -> Wording {
   match seam {
-    :apart(last, first) => if owner is :below { :or_less(last) } else { :under(first) }
+    :apart(last, first, owner) => if owner is :below { :or_less(last) } else { :under(first) }
     :starts_at(at) => :under(at)
     :ends_at(at) => :or_less(at)
   }
 }
 
-pub fn word_highest(seam: Seam, owner: Side) -> Wording {
+fn word_highest(seam: Seam) -> Wording {
   match seam {
-    :apart(last, first) => if owner is :below { :over(last) } else { :or_more(first) }
+    :apart(last, first, owner) => if owner is :below { :over(last) } else { :or_more(first) }
     :starts_at(at) => :or_more(at)
     :ends_at(at) => :over(at)
   }
 }
 
-pub fn word_range(lower: Seam, upper: Seam) -> Wording {
+fn word_range(lower: Seam, upper: Seam) -> Wording {
   (low, high) = range_numbers(lower, upper)
   match (lower, upper) {
-    (:apart(_, _) | :starts_at(_), :apart(_, _) | :ends_at(_)) => :from_to(low, high)
-    (:apart(_, _) | :starts_at(_), :starts_at(_)) => :from_to_under(low, high)
-    (:ends_at(_), :apart(_, _) | :ends_at(_)) => :over_to(low, high)
+    (:apart(_, _, _) | :starts_at(_), :apart(_, _, _) | :ends_at(_)) => :from_to(low, high)
+    (:apart(_, _, _) | :starts_at(_), :starts_at(_)) => :from_to_under(low, high)
+    (:ends_at(_), :apart(_, _, _) | :ends_at(_)) => :over_to(low, high)
     (:ends_at(_), :starts_at(_)) => :over_to_under(low, high)
   }
 }
@@ -203,8 +207,8 @@ pub fn word_range(lower: Seam, upper: Seam) -> Wording {
 pub fn range_numbers(lower: Seam, upper: Seam) -> (Int, Int) {
   match (lower, upper) {
     (
-      :apart(_, low) | :starts_at(low) | :ends_at(low),
-      :apart(high, _) | :starts_at(high) | :ends_at(high),
+      :apart(_, low, _) | :starts_at(low) | :ends_at(low),
+      :apart(high, _, _) | :starts_at(high) | :ends_at(high),
     ) => (low, high)
   }
 }
@@ -218,7 +222,7 @@ fn find_seam(gap: Gap, unit: Int) -> Seam? {
   lowest = -round_down(-i128(gap.last), unit)
   highest = round_down(i128(gap.first), unit)
   if lowest > highest { return none }
-  if lowest < highest { return :apart(Int(lowest), Int(highest)) }
+  if lowest < highest { return :apart(Int(lowest), Int(highest), gap.owner) }
 
   at = Int(lowest)
   goes_below = at == gap.last or (at != gap.first and gap.owner is :below)
