@@ -12,10 +12,11 @@ import ./cuts as cutting {
 import ./laws { leave_no_doubt, right_wordings_leave_no_doubt }
 import ./layout { Layout, choose_layout, has_the_best_scale, is_right_and_short }
 import ./own_scales { Draft, are_right_and_plain, draft_labels }
-import ./phrases { label_text, spell }
+import ./phrases { have_their_places, label_text, spell }
 import ./problem
 import ./refusals { check_style, is_usable }
 import ./style as styling
+import ./wording { Wording }
 
 pub type Cut<T> = cutting.Cut<T>
 pub type Phrases = styling.Phrases
@@ -52,45 +53,40 @@ pub fn label(
   }
 
   check_style(style)
-  if style.scale_each_cut {
-    gaps = cutting.find_gaps(cuts, step)
-    drafts = draft_labels(cuts, gaps, places, style)
-    proof right_wordings_leave_no_doubt(drafts.map(draft => draft.wording), gaps, cuts, step)
-    return List.filled_by(gaps.size + 1, band => {
-      draft = drafts[band]
-      band_at(band, gaps, spell(draft.wording, draft.first, draft.second, style))
-    })
+  gaps = cutting.find_gaps(cuts, step)
+  plan: Plan = if style.scale_each_cut {
+    :own_scales(draft_labels(cuts, gaps, places, style))
+  } else {
+    :shared_scale(choose_layout(gaps, places, style))
   }
 
-  (gaps, layout) = plan(cuts, step, style, places)
-  List.filled_by(gaps.size + 1, band => {
-    band_at(band, gaps, spell(layout.wordings[band], layout.notation, layout.notation, style))
+  proof right_wordings_leave_no_doubt(plan.wordings(), gaps, cuts, step)
+  List.filled_by(gaps.size + 1, band => Band {
+    label: plan.text_of(band, style),
+    first: gaps.get(band - 1)?.first,
+    last: gaps.get(band)?.last,
   })
 }
 
-fn band_at(index: Size, gaps: [Gap], take text: Text) -> Band<Int> {
-  Band { label: text, first: gaps.get(index - 1)?.first, last: gaps.get(index)?.last }
+// All that the labels will say, short of writing them out. A layout could be turned into drafts,
+// but it would be slower to copy its one notation into each.
+type Plan = shared_scale(Layout) | own_scales(List<Draft>)
+
+spec fn Plan.wordings(self) -> [Wording] {
+  match self {
+    :shared_scale(layout) => layout.wordings
+    :own_scales(drafts) => drafts.map(draft => draft.wording)
+  }
 }
 
-// Decides all that labels with a shared scale will say, short of writing them out.
-fn plan(cuts: [Cut<Int>], step: Int, style: Style, places: Places) -> (List<Gap>, Layout)
-    fails Problem {
-  claim succeeds
-    == (step > 0 and every band in 0..=cuts.size { can_hold_a_value(cuts, step, band) })
-  claim if fails problem { is_the_problem(problem, cuts, step) }
-  claim if succeeds { leave_no_doubt(result.1.wordings, cuts, step) }
-  claim if succeeds {
-    are_gaps_at(result.0, cuts, step)
-      and are_in_order(result.0)
-      and result.1.notation.places == places
-      and is_right_and_short(result.1, result.0, style)
-      and has_the_best_scale(result.1, result.0, places, style)
-  }
+fn Plan.text_of(self, band: Size, style: Style) -> Text {
+  proved require band < @wordings().size and have_their_places(style.phrases)
 
-  gaps = cutting.find_gaps(cuts, step)
-  layout = choose_layout(gaps, places, style)
-  proof right_wordings_leave_no_doubt(layout.wordings, gaps, cuts, step)
-  (gaps, layout)
+  match self {
+    :shared_scale(layout) => spell(layout.wordings[band], layout.notation, layout.notation, style)
+    :own_scales(drafts) =>
+      spell(drafts[band].wording, drafts[band].first, drafts[band].second, style)
+  }
 }
 
 spec fn can_be_labeled(cuts: [Cut<Int>], step: Int, style: Style) -> Bool {
