@@ -168,11 +168,11 @@ fn draft_label(
     return Draft { wording: :only(value), first: notation, second: notation }
   }
 
-  (lower, upper) = (edges.get(band - 1), edges.get(band))
+  // An open end has just one edge, which gives it both notations.
   Draft {
-    wording: word_between(lower?.seam, upper?.seam),
-    first: (lower else upper)?.notation else in_full(places),
-    second: (upper else lower)?.notation else in_full(places),
+    wording: word_between(edges.get(band - 1)?.seam, edges.get(band)?.seam),
+    first: edges.get(max(band - 1, 0))?.notation else in_full(places),
+    second: edges.get(min(band, edges.size - 1))?.notation else in_full(places),
   }
 }
 
@@ -197,7 +197,7 @@ fn reaches(units: Int, scale: Scale, places: Places) -> Bool {
 }
 
 // The labels name the values beside a cut, unless one of those shows more places than the cut does.
-fn write_cut(cut: Cut<Int>, gap: Gap, notation: Notation, style: Style) -> Edge {
+fn write_cut(cut: Cut<Int>, gap: Gap, take notation: Notation, style: Style) -> Edge {
   claim is_edge_at(result, cut, gap) and result.notation == notation
 
   most = places_shown(position(cut), notation, style)
