@@ -18,44 +18,40 @@ pub fn has_a_sign(text: Seen, minus_sign: Seen) -> Bool {
 // A hyphen after a letter, as in "under-5", isn't read as a sign. A plus sign always is, since it
 // never just joins two words or two numbers.
 pub fn ending_of(words: Seen, minus_sign: Seen) -> Ending {
-  if ends_with_a_plus(words) { return :sign }
-  (lead, minus) = split_at_minus(words, minus_sign) else return :no_sign
-  if lead.is_empty() { return :bare_minus }
-  if is_hyphen(minus) and ends_with_a_letter(lead) { :no_sign } else { :sign }
+  leads = where_a_sign_could_end(words)
+  if leads.any(lead => lead.ends_with("+")) { return :sign }
+  for lead in leads {
+    (before, minus) = split_off_minus(lead, minus_sign) else continue
+    if before.is_empty() { return :bare_minus }
+    return if is_hyphen(minus) and ends_with_a_letter(before) { :no_sign } else { :sign }
+  }
+
+  :no_sign
 }
 
-// Here and below, a currency may follow the sign, as in "-$5", "-US$5" and "+€ 5".
 pub fn ends_with_a_minus(text: Seen, minus_sign: Seen) -> Bool {
-  split_at_minus(text, minus_sign) is not none
+  where_a_sign_could_end(text).any(lead => split_off_minus(lead, minus_sign) is not none)
 }
 
-fn ends_with_a_plus(text: Seen) -> Bool {
-  text.ends_with("+") or (before_currency(text) is some((_, lead)) and lead.ends_with("+"))
+// A currency may come between a sign and its number, as in "-$5", "-US$5" and "+€ 5". So this
+// returns the whole text, then what's before a currency symbol at its end, and then what's before
+// that symbol's letters. Those last two are empty if there's no such symbol.
+fn where_a_sign_could_end(text: Seen) -> [Seen; 3] {
+  from text
+
+  var rest = unicode.split_suffix_where(text, char => char.is_space()).0
+  if rest.next_back() is some(last) and unicode.category(last) is :currency_symbol {
+    return [text, rest, unicode.split_suffix_where(rest, has_case).0]
+  }
+
+  [text, "", ""]
 }
 
 // Returns what's before the minus sign or dash that `text` ends with, and that sign.
-fn split_at_minus(text: Seen, minus_sign: Seen) -> (Seen, Seen)? {
-  from text
-
-  if split_off_minus(text, minus_sign) is some(parts) { return parts }
-  (before_symbol, before_letters) = try before_currency(text)
-  split_off_minus(before_symbol, minus_sign) else split_off_minus(before_letters, minus_sign)
-}
-
 fn split_off_minus(text: Seen, minus_sign: Seen) -> (Seen, Seen)? {
   from text
 
   if text.strip_suffix(minus_sign) is some(lead) { return (lead, text[lead.size..]) }
   var lead = text
   if is_dash(try lead.next_back()) { (lead, text[lead.size..]) } else { none }
-}
-
-// If `text` ends with a currency, returns what's before its symbol, and what's before any letters
-// that go with that, as in "US$".
-fn before_currency(text: Seen) -> (Seen, Seen)? {
-  from text
-
-  var rest = unicode.split_suffix_where(text, char => char.is_space()).0
-  if unicode.category(try rest.next_back()) is not :currency_symbol { return none }
-  (rest, unicode.split_suffix_where(rest, has_case).0)
 }
