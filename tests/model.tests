@@ -1,4 +1,4 @@
-// Compares the labels with plain models of the rules in NOTES.md, which choose among the many sets
+// Compares the labels with plain models of README.md and NOTES.md, which choose among the many sets
 // of labels that would all be right. They're given each band's first and last values, and share no
 // other code with the package.
 
