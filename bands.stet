@@ -52,6 +52,13 @@ pub fn label(
     are_the_labels(result.map(band => band.label), cuts, step, style, places)
   }
 
+  make_bands(cuts, step, style, places)
+}
+
+// This is apart from `label`'s claims for the sake of importers that have `must not panic`. With
+// both in one function, their proofs fail, as test/caller.sh would show.
+fn make_bands(cuts: [Cut<Int>], step: Int, style: Style, places: Places) -> List<Band<Int>>
+    fails Problem {
   check_style(style)
   gaps = cutting.find_gaps(cuts, step)
   plan: Plan = if style.scale_each_cut {
